@@ -1,0 +1,140 @@
+// Exact fractions of any size, as people type and read them. None is negative.
+import big { Nat }
+
+// It's always in lowest terms, so `==` compares values.
+pub type Fraction { pub readonly numerator: Nat, pub readonly denominator: Nat }
+
+// How many digits `rounded` shows, not counting leading zeros.
+const significant_digits = 6
+
+pub fn Fraction.new(numerator: Nat, denominator: Nat) -> Fraction {
+  require not denominator.is_zero()
+
+  common = numerator.gcd(denominator)
+  Fraction {
+    numerator: divide_exactly(numerator, common),
+    denominator: divide_exactly(denominator, common),
+  }
+}
+
+fn divide_exactly(number: Nat, divisor: Nat) -> Nat {
+  division = number.div_rem(divisor) else panic("a divisor is never zero")
+  if not division.remainder.is_zero() { panic("the divisor leaves no remainder") }
+  division.quotient
+}
+
+pub fn zero() -> Fraction {
+  Fraction { numerator: Nat.zero(), denominator: Nat.from_u64(1) }
+}
+
+pub fn one() -> Fraction {
+  Fraction { numerator: Nat.from_u64(1), denominator: Nat.from_u64(1) }
+}
+
+pub fn Fraction.is_zero(self) -> Bool { @numerator.is_zero() }
+
+pub fn Fraction.exceeds(self, other: Fraction) -> Bool {
+  @numerator.mul(other.denominator).compare(other.numerator.mul(@denominator)) > 0
+}
+
+pub fn Fraction.plus(self, other: Fraction) -> Fraction {
+  Fraction(
+    @numerator.mul(other.denominator).add(other.numerator.mul(@denominator)),
+    @denominator.mul(other.denominator),
+  )
+}
+
+pub fn Fraction.times(self, other: Fraction) -> Fraction {
+  Fraction(@numerator.mul(other.numerator), @denominator.mul(other.denominator))
+}
+
+pub fn total(fractions: [Fraction]) -> Fraction {
+  var sum = zero()
+  for fraction in fractions { sum = sum.plus(fraction) }
+  sum
+}
+
+// Fractions that share a denominator, so that arithmetic on them needs only whole numbers.
+pub data CommonTerms { numerators: List<Nat>, denominator: Nat }
+
+pub fn in_common_terms(fractions: [Fraction]) -> CommonTerms {
+  var denominator = Nat.from_u64(1)
+  for fraction in fractions {
+    shared_factor = denominator.gcd(fraction.denominator)
+    denominator = denominator.mul(divide_exactly(fraction.denominator, shared_factor))
+  }
+
+  numerators = fractions.map(fraction => {
+    fraction.numerator.mul(divide_exactly(denominator, fraction.denominator))
+  })
+
+  CommonTerms { numerators, denominator }
+}
+
+// Reads a ratio (1/3), a decimal (0.25, .25 or 2.5e-6) or a percentage (12.5%), without rounding.
+pub fn parse(text: Str) -> Fraction? {
+  if text.strip_suffix("%") is some(percentage) {
+    return (try parse_decimal(percentage)).times(power_of_ten(-2))
+  }
+
+  (top, some(bottom)) = text.cut('/') else return parse_decimal(text)
+  denominator = try parse_whole(bottom)
+  if denominator.is_zero() { return none }
+  Fraction(try parse_whole(top), denominator)
+}
+
+fn parse_decimal(text: Str) -> Fraction? {
+  lower = text.lower_ascii()
+  (mantissa, exponent_text) = lower.cut('e')
+  exponent = try i16.of(try (exponent_text else "0").to_int())
+  (whole, after_point) = mantissa.cut('.')
+  decimals = after_point else ""
+  digits = try parse_whole("{whole}{decimals}")
+  Fraction(digits, Nat.from_u64(1)).times(power_of_ten(Int(exponent) - decimals.size))
+}
+
+fn parse_whole(digits: Str) -> Nat? { Nat.parse_decimal(digits, max_digits: digits.size) }
+
+fn power_of_ten(exponent: Int) -> Fraction {
+  power = Nat.from_u64(10).pow(exponent.abs())
+  if exponent >= 0 { Fraction(power, Nat.from_u64(1)) } else { Fraction(Nat.from_u64(1), power) }
+}
+
+// Writes the fraction in full, as in 3/8, 0 or 1.
+pub fn Fraction.exact(self) -> Text {
+  if @denominator == Nat.from_u64(1) { "{@numerator}" } else { "{@numerator}/{@denominator}" }
+}
+
+// Writes the fraction to six significant digits, as in 0.375, 0.333333 or 2.5e-9, with a half
+// rounded up. It doesn't use floats, in which a small enough chance would become 0.
+pub fn Fraction.rounded(self) -> Text {
+  if @is_zero() { return "0" }
+
+  // Enough places for the quotient to have a digit to round by. 2^3 is less than 10.
+  extra_bits = max(@denominator.bit_length() - @numerator.bit_length(), 0)
+  places = significant_digits + 2 + extra_bits / 3
+  scaled = @numerator.mul(Nat.from_u64(10).pow(places))
+  division = scaled.div_rem(@denominator) else panic("a denominator is never zero")
+  digits = division.quotient.decimal()
+
+  leading = digits[..significant_digits + 1].to_int() else panic("these are digits")
+  kept = "{(leading + 5) / 10}"  // 9999995 carries, and so keeps one digit more.
+  exponent = digits.size - places - 1 + (kept.size - significant_digits)
+  place_point(without_trailing_zeros(kept), exponent)
+}
+
+fn without_trailing_zeros(digits: Str) -> Str {
+  last = digits.bytes.find_last_where(digit => digit != '0') else return ""
+  digits[..last + 1]
+}
+
+// `exponent` is the power of ten that the first digit stands for.
+fn place_point(digits: Str, exponent: Int) -> Text {
+  if exponent < -4 or exponent >= significant_digits {
+    return "{place_point(digits, 0)}e{exponent}"
+  }
+
+  if exponent < 0 { return "0.{"0".repeat(-exponent - 1)}{digits}" }
+  if digits.size <= exponent + 1 { return digits.pad_end(exponent + 1, '0') }
+  "{digits[..exponent + 1]}.{digits[exponent + 1..]}"
+}

@@ -1,0 +1,69 @@
+fn ratio(numerator: Int, denominator: Int) -> Fraction {
+  Fraction(Nat.from_u64(u64(numerator)), Nat.from_u64(u64(denominator)))
+}
+
+fn exactly(text: Str) -> Text? { parse(text).map(number => number.exact()) }
+fn roughly(text: Str) -> Text? { parse(text).map(number => number.rounded()) }
+
+type Denominator = u16 where it > 0
+
+test "each way to write a number is read exactly" {
+  expect exactly("2/6") == "1/3"
+  expect exactly("0.1") == "1/10"
+  expect exactly(".25") == "1/4"
+  expect exactly("12.5%") == "1/8"
+  expect exactly("2.5e-6") == "1/400000"
+  expect exactly("1E2") == "100"
+  expect exactly("0/7") == "0"
+  expect exactly("1.000") == "1"
+  expect exactly("0.100000000000000000001") == "100000000000000000001/1000000000000000000000"
+}
+
+test "anything else isn't a number" {
+  text = each("", ".", "%", "-1", "+1", "1/0", "1/", "/2", "1/2/3", "0.5/2", "1.2.3", "1e", "e3")
+  expect parse(text) is none
+}
+
+test "an exponent too large to work with isn't a number" {
+  expect parse(each("1e-99999999999", "1e99999999999999999999")) is none
+}
+
+test "what's written exactly reads back the same" (numerator: u32, denominator: Denominator) {
+  number = ratio(numerator, denominator)
+  expect parse(number.exact()) == number
+}
+
+test "arithmetic agrees with whole numbers" (a: u16, b: Denominator, c: u16, d: Denominator) {
+  (left, right) = (ratio(a, b), ratio(c, d))
+  expect left.plus(right) == ratio(Int(a) * d + Int(c) * b, Int(b) * d)
+  expect left.times(right) == ratio(Int(a) * c, Int(b) * d)
+  expect left.exceeds(right) == (Int(a) * d > Int(c) * b)
+}
+
+test "common terms use the least common denominator" {
+  terms = in_common_terms([ratio(1, 4), ratio(5, 6), zero()])
+  expect terms.numerators.map(numerator => "{numerator}").join(" ") == "3 10 0"
+  expect terms.denominator == Nat.from_u64(12)
+}
+
+test "rounding keeps six significant digits" {
+  expect roughly("0") == "0"
+  expect roughly("1") == "1"
+  expect roughly("3/8") == "0.375"
+  expect roughly("2/3") == "0.666667"
+  expect roughly("0.1234565") == "0.123457"
+  expect roughly("0.12345649") == "0.123456"
+  expect roughly("0.9999995") == "1"
+  expect roughly("1/3000") == "0.000333333"
+  expect roughly("1/30000") == "3.33333e-5"
+  expect roughly("1e-400") == "1e-400"
+  expect roughly("1200") == "1200"
+  expect roughly("12.5") == "12.5"
+  expect roughly("999999.5") == "1e6"
+}
+
+test "a rounded number is close to the real one" (numerator: u32, denominator: u32) {
+  shown = ratio(numerator, Int(denominator) + 1).rounded().to_float() else panic("it's a number")
+  real = F64(numerator) / (F64(denominator) + 1.0)
+  expect (shown - real).abs() <= real * 0.000005
+}
