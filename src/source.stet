@@ -1,0 +1,29 @@
+// A source of light, described by how many photons it puts in a pulse.
+import big { Nat }
+import ./fraction { Fraction }
+
+pub type PhotonCount = Int where 0 <= it < Size.max_items()
+
+// A pulse has n photons with chance odds[n] / whole. The list ends at the most that it can have.
+pub type Source { pub readonly odds: List<Nat>, pub readonly whole: Nat }
+
+pub data WrongTotal { total: Fraction }
+
+// Fails unless the chances total exactly one. A count that isn't given has no chance.
+pub fn Source.new(chances: Map<PhotonCount, Fraction>) -> Source {
+  var by_count = List<Fraction>()
+  for count, chance in chances {
+    if chance.is_zero() { continue }
+    by_count.grow_to(count + 1, fraction.zero())
+    by_count[count] = chance
+  }
+
+  terms = fraction.in_common_terms(by_count)
+  var total = Nat.zero()
+  for odds in terms.numerators { total = total.add(odds) }
+  if total.compare(terms.denominator) != 0 {
+    fail WrongTotal { total: Fraction(total, terms.denominator) }
+  }
+
+  Source { odds: terms.numerators, whole: total }
+}
