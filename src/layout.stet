@@ -1,0 +1,116 @@
+// Checks that a layout is a branching tree, and follows the light through it to the detectors.
+import ./fraction { Fraction }
+import ./mistake { Mistake }
+import ./optics { Optics, Reach }
+
+// The name of the part at which light enters.
+pub const input = "input"
+
+// A share of the light that enters a part, and where it goes next. `to` is none for a beam dump.
+pub data Beam { share: Fraction, to: Text?, line: Int }
+
+// Both are chances, so neither is more than one.
+pub data Sensor { efficiency: Fraction, false_clicks: Fraction }
+
+// The input, splitters and filters all pass light on, and lose what their beams leave out.
+pub type Action = passes(List<Beam>) | detects(Sensor)
+
+pub data Part { name: Text, action: Action, line: Int }
+
+// Only `Layout.new` can make one, so every Layout has passed its checks.
+pub type Layout { pub readonly name: Text, reaches: List<Reach> }
+
+// Two beams enter the part called `name`.
+pub data Rejoin { name: Text, first_line: Int, second_line: Int }
+
+// Parts may come in any order. `line` is where the layout begins.
+pub fn Layout.new(name: Str, line: Int, parts: [Part]) -> Layout {
+  refuse_rejoining(all_beams(parts))
+
+  by_name = index_parts(parts)
+  if not by_name.has(input) {
+    fail Mistake { line, message: "layout {name} needs a line such as `input -> NAME`" }
+  }
+
+  arriving = follow_light(by_name)
+  var reaches = List<Reach>()
+  for part in parts {
+    share = arriving.get(part.name)
+      else fail Mistake { line: part.line, message: "no path from the input leads to {part.name}" }
+
+    if part.action is :detects(sensor) {
+      caught = share.times(sensor.efficiency)
+      reaches.push(Reach { name: part.name, caught, false_clicks: sensor.false_clicks })
+    }
+  }
+
+  Layout { name, reaches }
+}
+
+// The detectors are in the order in which they were described.
+pub fn Layout.optics(self) -> Optics { Optics(@reaches) }
+
+fn Part.beams(self) -> List<Beam> {
+  match @action {
+    :passes(beams) => beams
+    :detects(_) => []
+  }
+}
+
+fn all_beams(parts: [Part]) -> List<Beam> { parts.flat_map(part => part.beams()) }
+
+// Beams that meet could interfere, even one that carries no light today or one that loops back.
+fn refuse_rejoining(beams: [Beam]) {
+  var entered_on_line = Map<Text, Int>()
+  for beam in beams {
+    name = beam.to else continue
+    if entered_on_line.get(name) is some(first_line) {
+      fail Rejoin { name, first_line, second_line: beam.line }
+    }
+
+    entered_on_line[name] = beam.line
+  }
+}
+
+fn index_parts(parts: [Part]) -> Map<Text, Part> {
+  var by_name = Map<Text, Part>()
+  for part in parts {
+    if by_name.get(part.name) is some(earlier) {
+      message = "{part.name} was already described on line {earlier.line}"
+      fail Mistake { line: part.line, message }
+    }
+
+    total = fraction.total(part.beams().map(beam => beam.share))
+    if total.exceeds(fraction.one()) {
+      message =
+        "{part.name} gives out more light than it takes in: its shares total {total.exact()}"
+      fail Mistake { line: part.line, message }
+    }
+
+    by_name[part.name] = part
+  }
+
+  by_name
+}
+
+// Returns the share of the input that arrives at each part that a path leads to. This ends because
+// no beam enters the input, and no two enter the same part.
+fn follow_light(parts: Map<Text, Part>) -> Map<Text, Fraction> {
+  var arriving = Map<Text, Fraction>()
+  var pending: List<(Text, Fraction)> = [(input, fraction.one())]
+  while pending.pop() is some((name, share)) {
+    part = parts.get(name) else panic("only described parts are pending")
+    for beam in part.beams() {
+      next = beam.to else continue
+      if next == input or not parts.has(next) {
+        fail Mistake { line: beam.line, message: "no splitter, filter or detector is named {next}" }
+      }
+
+      pending.push((next, share.times(beam.share)))
+    }
+
+    arriving[name] = share
+  }
+
+  arriving
+}
