@@ -1,0 +1,72 @@
+import ./helpers { number, source_of }
+
+fn action_of(text: Str) -> Action {
+  some(:part(part)) = parse(text, 1) else panic("not a part: {text}")
+  part.action
+}
+
+fn beam(share: Str, to: Text?) -> Beam { Beam { share: number(share), to, line: 1 } }
+
+fn sensor(efficiency: Str, false_clicks: Str) -> Action {
+  :detects(Sensor { efficiency: number(efficiency), false_clicks: number(false_clicks) })
+}
+
+fn complaint(text: Str) -> Text {
+  _ = parse(text, 1) catch mistake { return mistake.message }
+  "accepted"
+}
+
+test "blank lines and comments say nothing" { expect parse(each("", " \t", " # a: b"), 1) is none }
+
+test "a source's counts may have gaps, and come in any order" {
+  expect parse("source pairs: P(2) = 25%, P(0)=3/4  # dim", 1)
+    == :source("pairs", source_of("3/4 0 1/4"))
+}
+
+test "each kind of part is read" {
+  expect parse("layout Prüfung-2.b", 1) == :layout("Prüfung-2.b")
+  expect action_of("input->half") == :passes([beam("1", "half")])
+  expect action_of("filter dim: 10% -> A") == :passes([beam("0.1", "A")])
+  expect action_of("splitter s: 1/3 -> A, 0.5 -> dump")
+    == :passes([beam("1/3", "A"), beam("0.5", none)])
+  expect action_of("detector A: false clicks 1e-3, efficiency 60%") == sensor("0.6", "0.001")
+  expect action_of("detector A") == sensor("1", "0")
+}
+
+test "a chance is from 0 to 1 wherever it's given" {
+  bad = each("60", "101%", "-0.1", "1/0", "half")
+  text = each(
+    "source s: P(1) = {bad}",
+    "filter f: {bad} -> A",
+    "splitter s: 0 -> A, {bad} -> B",
+    "detector A: efficiency {bad}",
+    "detector A: false clicks {bad}",
+  )
+
+  expect complaint(text)
+    == "expected a number from 0 to 1, such as 1/3, 0.25 or 80%, but found `{bad}`"
+}
+
+test "a source's mistakes are explained" {
+  expect complaint("source s: P(0) = 0.5, P(1) = 0.4")
+    == "a source's chances must total 1, not 9/10"
+  expect complaint("source s") == "a source's chances must total 1, not 0"
+  expect complaint("source s: P(1) = 1/2, P(01) = 1/2") == "P(1) is given twice"
+  expect complaint("source s: P(1) = 0,5") == "expected `P(PHOTONS) = CHANCE`, but found `5`"
+  count = each("P(-1)", "P(1.5)", "1", "P(999999999999999999)", "P(99999999999999999999999)")
+  expect complaint("source s: {count} = 1")
+    == "expected a number of photons, as in P(2), but found `{count}`"
+}
+
+test "a part's mistakes are explained" {
+  expect complaint("splitter s: 1/2 -> A").starts_with("a splitter needs two beams or more")
+  expect complaint("filter f: 1/2 -> A, 1/2 -> B").starts_with("a filter has one beam")
+  expect complaint("filter f: 1/2") == "expected `SHARE -> NAME`, but found `1/2`"
+  expect complaint("input -> A, B").starts_with("expected a name")
+  expect complaint("input ->").ends_with("but found nothing")
+  expect complaint("detector {each("dump", "input")}").ends_with("so it can't name a part")
+  expect complaint("detector A: efficiency 1, efficiency 0").ends_with("but found `efficiency 0`")
+  expect complaint("detector A efficiency 1").starts_with("expected `detector NAME: ")
+  expect complaint("layout -x").starts_with("expected a name")
+  expect complaint("mirror m").starts_with("expected source, layout, input, splitter")
+}
