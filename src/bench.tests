@@ -1,0 +1,69 @@
+import ./helpers { optics_of, source_of }
+
+const two_layouts = """
+  # Each layout has its own names.
+  source single: P(1) = 1
+
+  layout direct
+    input -> A
+    detector A: efficiency 60%
+
+  layout split
+    input -> half
+    splitter half: 1/2 -> A, 1/2 -> dim
+    filter dim: 50% -> B
+    detector A
+    detector B: efficiency 2/3
+
+  source dark: P(0) = 1
+  """
+
+test "parts belong to the layout above them" {
+  bench = parse(two_layouts)
+  expect bench.sources.keys() == ["single", "dark"]
+  expect bench.sources.get("single") == source_of("0 1")
+  expect bench.layouts.map(layout => layout.name) == ["direct", "split"]
+  expect bench.layouts.map(layout => layout.optics()) == [optics_of("0.6"), optics_of("1/2 1/6")]
+}
+
+test "a file from Windows reads the same" {
+  expect parse("\u{feff}" + two_layouts.replace("\n", "\r\n")) == parse(two_layouts)
+}
+
+test "a mistake names its line" {
+  expect parse("\n# note\ndetector A") fails Mistake {
+    line: 3,
+    message: "expected `layout NAME` before A",
+  }
+
+  expect parse("source s: P(0) = 1\nsource s: P(1) = 1") fails Mistake {
+    line: 2,
+    message: "there's already a source s",
+  }
+
+  expect parse("layout a\ninput -> dump\nlayout a") fails Mistake {
+    line: 3,
+    message: "there's already a layout a",
+  }
+
+  expect parse("layout a\ninput -> dump\ninput -> dump") fails Mistake {
+    line: 3,
+    message: "input was already described on line 2",
+  }
+}
+
+test "one layout that rejoins spoils the file" {
+  expect parse(two_layouts.replace("50% -> B", "50% -> A")) fails Mistake { line: 11, .. }
+}
+
+test "a damaged file is read or refused, and never crashes" (position: u16, byte: u8?) {
+  var damaged = copy two_layouts.bytes
+  at = Int(position) % damaged.size
+  if byte is some(new_byte) { damaged[at] = new_byte } else { damaged.truncate(at) }
+  bench = parse(damaged.utf8_lossy()) catch mistake {
+    expect 1 <= mistake.line <= damaged.count(each => each == '\n') + 1
+    return
+  }
+
+  for layout in bench.layouts { _ = layout.optics() }
+}
