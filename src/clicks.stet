@@ -27,6 +27,18 @@ pub fn predict(source: Source, optics: Optics) -> Prediction {
 
 pub fn Prediction.chance(self, pattern: Size) -> Fraction { Fraction(@weights[pattern], @whole) }
 
+// The positions of the detectors that click in a pattern.
+pub fn members(pattern: Size) -> List<Size> {
+  var positions = List<Size>(), rest = pattern, position = 0
+  while rest > 0 {
+    if rest % 2 == 1 { positions.push(position) }
+    rest /= 2
+    position += 1
+  }
+
+  positions
+}
+
 // The coefficients of G, lowest first, scaled so that G can be given a whole number out of `whole`.
 fn coefficients_of(odds: [Nat], whole: Nat) -> List<Nat> {
   List.filled_by(odds.size, count => odds[count].mul(whole.pow(odds.size - 1 - count)))
@@ -34,7 +46,7 @@ fn coefficients_of(odds: [Nat], whole: Nat) -> List<Nat> {
 
 fn evaluate(coefficients: [Nat], x: Nat) -> Nat {
   var sum = Nat.zero()
-  for at, coefficient in reverse coefficients { sum = coefficient.add(x.mul(sum)) }
+  for coefficient in reverse coefficients { sum = coefficient.add(x.mul(sum)) }
   sum
 }
 

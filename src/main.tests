@@ -1,0 +1,80 @@
+// These tests run the real main on a simulated machine.
+import server/scenarios { CommandResult, run_command }
+
+const lab = """
+  source single: P(1) = 1
+  source pairs: P(0) = 1/2, P(2) = 1/2
+
+  layout direct
+    input -> A
+    detector A: efficiency 1/2
+
+  layout split
+    input -> half
+    splitter half: 1/2 -> A, 1/2 -> B
+    detector A: efficiency 1/2, false clicks 10%
+    detector B: efficiency 1/2
+  """
+
+// Runs a command beside a file called lab.
+fn run_on(contents: [u8], arguments: Str) -> CommandResult {
+  var outcome = CommandResult {}
+  scenarios.run(main, autostart: false, files: [("lab", contents)], () => {
+    outcome = run_command(arguments)
+  })
+
+  outcome
+}
+
+fn prints(text: Str) -> CommandResult { CommandResult { stdout: "{text}\n" } }
+
+fn refuses(exit_code: u8, message: Str) -> CommandResult {
+  CommandResult { exit_code, stderr: "clicks: {message}\n" }
+}
+
+test "patterns prints each pattern and their total" with scenarios {
+  expect run_on(lab, "patterns lab --layout split --source single") == prints("""
+    Layout split, source single
+
+    Only these click  Chance  Exactly
+    (silence)         0.45    9/20
+    A                 0.3     3/10
+    B                 0.225   9/40
+    A + B             0.025   1/40
+    (total)           1       1
+    """)
+}
+
+test "without a choice, every source is tried on every layout" with scenarios {
+  expect run_on(lab, "patterns lab").stdout.lines().filter(line => line.starts_with("Layout")) == [
+    "Layout direct, source single",
+    "Layout direct, source pairs",
+    "Layout split, source single",
+    "Layout split, source pairs",
+  ]
+}
+
+test "a layout whose paths rejoin prints no numbers" with scenarios {
+  rejoined = lab.replace("-> B", "-> mirror") + "\nfilter mirror: 1 -> A"
+  message = "lab:13: paths rejoin at A, which a beam on line 10 also enters. "
+    + "Layout split is refused, since the calculation leaves out interference"
+  expect run_on(rejoined, "patterns lab") == refuses(1, message)
+}
+
+test "an unknown name is refused with the names that there are" with scenarios {
+  (option, message) = each(
+    ("-s laser", "lab: there's no source laser. The file has single, pairs"),
+    ("-l ring", "lab: there's no layout ring. The file has direct, split"),
+  )
+
+  expect run_on(lab, "patterns lab {option}") == refuses(1, message)
+}
+
+test "a file needs a source and a layout" with scenarios {
+  (contents, kind) = each(("", "source"), ("source dark: P(0) = 1", "layout"))
+  expect run_on(contents, "patterns lab") == refuses(1, "lab: the file describes no {kind}")
+}
+
+test "a file that can't be read exits with 2" with scenarios {
+  expect run_on(lab, "patterns other") == refuses(2, "other: no such file or folder")
+}
