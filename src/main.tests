@@ -1,5 +1,6 @@
 // These tests run the real main on a simulated machine.
 import server/scenarios { CommandResult, run_command }
+import ./model { Lamp, Tree }
 
 const lab = """
   source single: P(1) = 1
@@ -77,4 +78,27 @@ test "a file needs a source and a layout" with scenarios {
 
 test "a file that can't be read exits with 2" with scenarios {
   expect run_on(lab, "patterns other") == refuses(2, "other: no such file or folder")
+}
+
+// The cells of each row of the output's nth table, without its heading.
+fn rows_of(output: Str, nth: Int) -> List<List<Text>> {
+  block = output.split_text("\n\n").get(nth) else panic("no table {nth} in {output}")
+  block.lines()[1..].map(line => {
+    line.split_text("  ").map(cell => "{cell.trim()}").filter(cell => not cell.is_empty())
+  })
+}
+
+fn exact_column(rows: [List<Text>]) -> Map<Text, Text> {
+  Map.of(rows, row => (row[0], row[row.size - 1]))
+}
+
+test "patterns agrees with dealing out the photons" (tree: Tree, lamp: Lamp) with scenarios {
+  var expected = Map<Text, Text>.of_pairs([("(total)", "1")])
+  for fired, chance in tree.patterns(lamp) {
+    expected[if fired.is_empty() { "(silence)" } else { fired.join(" + ") }] = chance.written()
+  }
+
+  rows = rows_of(run_on(lamp.written("lamp") + tree.written("tree"), "patterns lab").stdout, 1)
+  expect rows.size == expected.size
+  expect exact_column(rows) == expected
 }
