@@ -105,16 +105,18 @@ pub fn Fraction.exact(self) -> Text {
   if @denominator == Nat.from_u64(1) { "{@numerator}" } else { "{@numerator}/{@denominator}" }
 }
 
-// Writes the fraction to six significant digits, as in 0.375, 0.333333 or 2.5e-9, with a half
-// rounded up. It doesn't use floats, in which a small enough chance would become 0.
-pub fn Fraction.rounded(self) -> Text {
-  if @is_zero() { return "0" }
+pub fn Fraction.rounded(self) -> Text { rounded_quotient(@numerator, @denominator) }
+
+// Writes a quotient to six significant digits, as in 0.375, 0.333333 or 2.5e-9, with a half rounded
+// up. It doesn't use floats, in which a small enough chance would become 0.
+pub fn rounded_quotient(numerator: Nat, denominator: Nat) -> Text {
+  if numerator.is_zero() { return "0" }
 
   // Enough places for the quotient to have a digit to round by. 2^3 is less than 10.
-  extra_bits = max(@denominator.bit_length() - @numerator.bit_length(), 0)
+  extra_bits = max(denominator.bit_length() - numerator.bit_length(), 0)
   places = significant_digits + 2 + extra_bits / 3
-  scaled = @numerator.mul(Nat.from_u64(10).pow(places))
-  division = scaled.div_rem(@denominator) else panic("a denominator is never zero")
+  scaled = numerator.mul(Nat.from_u64(10).pow(places))
+  division = scaled.div_rem(denominator) else panic("a denominator is never zero")
   digits = division.quotient.decimal()
 
   leading = digits[..significant_digits + 1].to_int() else panic("these are digits")

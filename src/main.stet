@@ -3,9 +3,10 @@ import cli
 import io
 import system
 import ./bench { Bench }
-import ./clicks
+import ./clicks { Prediction }
 import ./layout { Layout }
 import ./mistake { Mistake }
+import ./optics { Detector }
 import ./report
 import ./source { Source }
 
@@ -13,7 +14,8 @@ import ./source { Source }
 data Options { command: Command }
 
 type Command =
-  | patterns(file: cli.File, Choice)  // print the chance of every click pattern
+  | patterns(file: cli.File, Choice)      // print the chance of every click pattern
+  | coincidences(file: cli.File, Choice)  // print how often detectors fire together
 
 data Choice {
   layout: Text?,  // show only this layout
@@ -47,7 +49,7 @@ fn layout_named(loaded: Bench, name: Str) -> Layout {
 }
 
 // A section for each chosen source on each chosen layout.
-fn sections(loaded: Bench, choice: Choice) -> Text {
+fn sections(loaded: Bench, choice: Choice, tables: fn([Detector], Prediction) -> Text) -> Text {
   layouts: List<Layout> = if choice.layout is some(name) {
     [layout_named(loaded, name)]
   } else {
@@ -65,9 +67,7 @@ fn sections(loaded: Bench, choice: Choice) -> Text {
     optics = layout.optics()
     for name in source_names {
       prediction = clicks.predict(source_named(loaded, name), optics)
-      parts.push(
-        "Layout {layout.name}, source {name}\n\n{report.patterns(optics.detectors, prediction)}"
-      )
+      parts.push("Layout {layout.name}, source {name}\n\n{tables(optics.detectors, prediction)}")
     }
   }
 
@@ -76,14 +76,15 @@ fn sections(loaded: Bench, choice: Choice) -> Text {
 
 fn Command.file(self) -> cli.File {
   match self {
-    :patterns(file, _) => file
+    :patterns(file, _) | :coincidences(file, _) => file
   }
 }
 
 fn run(options: Options) -> Text {
   loaded = read_bench(options.command.file())
   match options.command {
-    :patterns(_, choice) => sections(loaded, choice)
+    :patterns(_, choice) => sections(loaded, choice, report.patterns)
+    :coincidences(_, choice) => sections(loaded, choice, report.coincidences)
   }
 }
 

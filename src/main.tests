@@ -102,3 +102,50 @@ test "patterns agrees with dealing out the photons" (tree: Tree, lamp: Lamp) wit
   expect rows.size == expected.size
   expect exact_column(rows) == expected
 }
+
+test "coincidences prints groups of detectors and numbers of clicks" with scenarios {
+  expect run_on(lab, "coincidences lab -l split -s single") == prints("""
+    Layout split, source single
+
+    At least these click  Correlation  Chance  Exactly
+    A                     -            0.325   13/40
+    B                     -            0.25    1/4
+    A + B                 0.307692     0.025   1/40
+
+    Number of clicks  Chance  Exactly
+    0                 0.45    9/20
+    1                 0.525   21/40
+    2                 0.025   1/40
+    """)
+}
+
+test "coincidences agrees with dealing out the photons" (tree: Tree, lamp: Lamp) with scenarios {
+  chances = tree.patterns(lamp)
+  var groups = Map<Text, Text>(), counts = Map<Text, Text>()
+  for group, _ in chances {
+    counts["{group.size}"] = model.chance_that(chances, fired => fired.size == group.size).written()
+    if not group.is_empty() {
+      groups[group.join(" + ")] = all_click(chances, group).written()
+    }
+  }
+
+  output = run_on(lamp.written("lamp") + tree.written("tree"), "coincidences lab").stdout
+  expect exact_column(rows_of(output, 1)) == groups
+  expect exact_column(rows_of(output, 2)) == counts
+
+  for row in rows_of(output, 1) {
+    group = row[0].split_text(" + ").map(name => "{name}")
+    var if_independent = 1.0
+    for name in group { if_independent *= all_click(chances, [name]).to_float() }
+    if group.size == 1 or if_independent == 0.0 {
+      expect row[1] == "-"
+    } else {
+      expected = all_click(chances, group).to_float() / if_independent
+      expect row[1].to_float() is some(shown) and (shown - expected).abs() <= expected * 0.000005
+    }
+  }
+}
+
+fn all_click(chances: model.Chances, group: [Text]) -> model.Ratio {
+  model.chance_that(chances, fired => group.all(name => fired.has(name)))
+}

@@ -143,3 +143,14 @@ pub fn Tree.patterns(self, lamp: Lamp) -> Chances {
 
   chances
 }
+
+pub fn chance_that(chances: Chances, happens: fn([Text]) -> Bool) -> Ratio {
+  var total = ratio(0, 1)
+  for fired, chance in chances {
+    if happens(fired) { total = total.plus(chance) }
+  }
+
+  total
+}
+
+pub fn Ratio.to_float(self) -> F64 { F64(@top) / F64(@bottom) }

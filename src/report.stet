@@ -2,6 +2,7 @@
 import big { Nat }
 import unicode
 import ./clicks { Prediction }
+import ./coincidence
 import ./fraction { Fraction }
 import ./optics { Detector }
 
@@ -14,6 +15,38 @@ pub fn patterns(detectors: [Detector], prediction: Prediction) -> Text {
   }
 
   rows.push(row("(total)", Fraction(total, prediction.whole)))
+  unicode.format_table(rows, [])
+}
+
+// How often each group of detectors fires together, and how often each number of them does.
+pub fn coincidences(detectors: [Detector], prediction: Prediction) -> Text {
+  "{group_table(detectors, prediction)}\n{count_table(prediction)}"
+}
+
+fn group_table(detectors: [Detector], prediction: Prediction) -> Text {
+  groups = coincidence.group_weights(prediction.weights)
+  var rows: List<List<Text>> = [["At least these click", "Correlation", "Chance", "Exactly"]]
+  for group in reading_order(groups.size)[1..] {
+    chance = Fraction(groups[group], prediction.whole)
+    correlation = correlation_cell(groups, prediction.whole, group)
+    rows.push([pattern_name(detectors, group), correlation, chance.rounded(), chance.exact()])
+  }
+
+  unicode.format_table(rows, [])
+}
+
+fn correlation_cell(groups: [Nat], whole: Nat, group: Size) -> Text {
+  if clicks.members(group).size < 2 { return "-" }
+  ratio = coincidence.correlation(groups, whole, group) else return "-"
+  fraction.rounded_quotient(ratio.observed, ratio.if_independent)
+}
+
+fn count_table(prediction: Prediction) -> Text {
+  var rows: List<List<Text>> = [["Number of clicks", "Chance", "Exactly"]]
+  for count, weight in coincidence.count_weights(prediction) {
+    rows.push(row("{count}", Fraction(weight, prediction.whole)))
+  }
+
   unicode.format_table(rows, [])
 }
 
