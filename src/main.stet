@@ -7,6 +7,7 @@ import ./clicks { Prediction }
 import ./layout { Layout }
 import ./mistake { Mistake }
 import ./optics { Detector }
+import ./ranking
 import ./report
 import ./source { Source }
 
@@ -16,6 +17,8 @@ data Options { command: Command }
 type Command =
   | patterns(file: cli.File, Choice)      // print the chance of every click pattern
   | coincidences(file: cli.File, Choice)  // print how often detectors fire together
+  // find the layout that best tells two sources apart
+  | rank(file: cli.File, source: Text, other_source: Text)
 
 data Choice {
   layout: Text?,  // show only this layout
@@ -76,7 +79,7 @@ fn sections(loaded: Bench, choice: Choice, tables: fn([Detector], Prediction) ->
 
 fn Command.file(self) -> cli.File {
   match self {
-    :patterns(file, _) | :coincidences(file, _) => file
+    :patterns(file, _) | :coincidences(file, _) | :rank(file, _, _) => file
   }
 }
 
@@ -85,6 +88,11 @@ fn run(options: Options) -> Text {
   match options.command {
     :patterns(_, choice) => sections(loaded, choice, report.patterns)
     :coincidences(_, choice) => sections(loaded, choice, report.coincidences)
+    :rank(_, first, second) => {
+      scores =
+        ranking.rank(loaded.layouts, source_named(loaded, first), source_named(loaded, second))
+      report.ranks(scores, first, second)
+    }
   }
 }
 

@@ -149,3 +149,58 @@ test "coincidences agrees with dealing out the photons" (tree: Tree, lamp: Lamp)
 fn all_click(chances: model.Chances, group: [Text]) -> model.Ratio {
   model.chance_that(chances, fired => group.all(name => fired.has(name)))
 }
+
+test "rank names the best layout" with scenarios {
+  expect run_on(lab, "rank lab single pairs") == prints("""
+    Best at telling single from pairs: split
+
+    Rank  Layout  Right guess  Difference  Exactly
+    1     split   0.582813     0.165625    53/320
+    2     direct  0.5625       0.125       1/8
+    """)
+}
+
+test "only exact ties share a rank" with scenarios {
+  benches = [("close", "0.5"), ("best", "0.500000000000000000001"), ("twin", "1/2"), ("blind", "0")]
+  layouts = benches.map(((name, efficiency)) => {
+    "layout {name}\ninput -> A\ndetector A: efficiency {efficiency}\n"
+  })
+
+  output = run_on(layouts.join("") + "source on: P(1) = 1\nsource off: P(0) = 1", "rank lab on off")
+  expect rows_of(output.stdout, 1).map(row => "{row[0]} {row[1]}")
+    == ["1 best", "2 close", "2 twin", "4 blind"]
+}
+
+test "rank says when there's no single winner" with scenarios {
+  twins = lab.cut_text("layout split").0 + "layout twin\ninput -> B\ndetector B: efficiency 1/2"
+  expect run_on(twins, "rank lab single pairs").stdout.lines()[0]
+    == "Best at telling single from pairs: direct, twin (a tie)"
+}
+
+test "rank says when no layout helps" with scenarios {
+  expect run_on(lab, "rank lab pairs pairs").stdout.lines()[0] == "No layout tells pairs from pairs"
+}
+
+test "rank refuses an unknown source" with scenarios {
+  expect run_on(lab, each("rank lab single laser", "rank lab laser single"))
+    == refuses(1, "lab: there's no source laser. The file has single, pairs")
+}
+
+test "rank agrees with dealing out the photons" (trees: [Tree; 3], a: Lamp, b: Lamp)
+    with scenarios {
+  var file = a.written("a") + b.written("b"), differences = List<model.Ratio>()
+  for at, tree in trees {
+    file += tree.written("{at}")
+    differences.push(tree.difference(a, b))
+  }
+
+  var expected = List<(Int, Text, Text)>()
+  for at, difference in differences {
+    rank = 1 + differences.count(other => other.is_above(difference))
+    expected.push((rank, "{at}", difference.written()))
+  }
+
+  rows = rows_of(run_on(file, "rank lab a b").stdout, 1)
+  expect rows.map(row => "{row[0]} {row[1]} {row[4]}")
+    == expected.sorted().map(((rank, name, difference)) => "{rank} {name} {difference}")
+}

@@ -4,7 +4,7 @@
 pub data Ratio { top: i128, bottom: i128 }
 
 fn gcd(a: i128, b: i128) -> i128 {
-  if b == 0 { a } else { gcd(b, a % b) }
+  if b == 0 { max(a, -a) } else { gcd(b, a % b) }
 }
 
 pub fn ratio(top: i128, bottom: i128) -> Ratio {
@@ -154,3 +154,21 @@ pub fn chance_that(chances: Chances, happens: fn([Text]) -> Bool) -> Ratio {
 }
 
 pub fn Ratio.to_float(self) -> F64 { F64(@top) / F64(@bottom) }
+
+// How much more often the first source gives the patterns that favor it.
+pub fn Tree.difference(self, first: Lamp, second: Lamp) -> Ratio {
+  others = @patterns(second)
+  var total = ratio(0, 1)
+  for fired, chance in @patterns(first) {
+    other = others.get(fired) else panic("both list every pattern")
+    if chance.is_above(other) { total = total.plus(chance.minus(other)) }
+  }
+
+  total
+}
+
+fn Ratio.minus(self, other: Ratio) -> Ratio {
+  @plus(Ratio { top: -other.top, bottom: other.bottom })
+}
+
+pub fn Ratio.is_above(self, other: Ratio) -> Bool { @minus(other).top > 0 }

@@ -5,6 +5,7 @@ import ./clicks { Prediction }
 import ./coincidence
 import ./fraction { Fraction }
 import ./optics { Detector }
+import ./ranking { Score }
 
 // Every pattern, with the chance that just those detectors click.
 pub fn patterns(detectors: [Detector], prediction: Prediction) -> Text {
@@ -48,6 +49,30 @@ fn count_table(prediction: Prediction) -> Text {
   }
 
   unicode.format_table(rows, [])
+}
+
+// `scores` has the best first. Layouts that tie share a rank.
+pub fn ranks(scores: [Score], first: Str, second: Str) -> Text {
+  require not scores.is_empty()
+
+  var rows: List<List<Text>> = [["Rank", "Layout", "Right guess", "Difference", "Exactly"]]
+  var rank = 1
+  for at, score in scores {
+    difference = score.difference
+    if at > 0 and scores[at - 1].difference.exceeds(difference) { rank = at + 1 }
+    guess = score.right_guess().rounded()
+    rows.push(["{rank}", score.layout, guess, difference.rounded(), difference.exact()])
+  }
+
+  "{verdict(scores, first, second)}\n\n{unicode.format_table(rows, [])}"
+}
+
+fn verdict(scores: [Score], first: Str, second: Str) -> Text {
+  best = scores[0].difference
+  if best.is_zero() { return "No layout tells {first} from {second}" }
+  winners = scores.filter(score => score.difference == best).map(score => score.layout)
+  tie = if winners.size > 1 { " (a tie)" } else { "" }
+  "Best at telling {first} from {second}: {winners.join(", ")}{tie}"
 }
 
 fn row(label: Str, chance: Fraction) -> List<Text> { [label, chance.rounded(), chance.exact()] }
