@@ -50,6 +50,10 @@ pub fn Layout.new(name: Str, line: Int, parts: [Part]) -> Layout {
 // The detectors are in the order in which they were described.
 pub fn Layout.optics(self) -> Optics { Optics(@reaches) }
 
+pub fn Layout.turn_off_false_clicks(edit self) {
+  for edit reach in @reaches { reach.false_clicks = fraction.zero() }
+}
+
 fn Part.beams(self) -> List<Beam> {
   match @action {
     :passes(beams) => beams

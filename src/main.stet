@@ -12,7 +12,10 @@ import ./report
 import ./source { Source }
 
 // Predicts detector clicks behind beam splitters, as exact fractions.
-data Options { command: Command }
+data Options {
+  no_false_clicks: Bool,  // turn off every detector's false clicks
+  command: Command,
+}
 
 type Command =
   | patterns(file: cli.File, Choice)      // print the chance of every click pattern
@@ -84,7 +87,11 @@ fn Command.file(self) -> cli.File {
 }
 
 fn run(options: Options) -> Text {
-  loaded = read_bench(options.command.file())
+  var loaded = read_bench(options.command.file())
+  if options.no_false_clicks {
+    for edit layout in loaded.layouts { layout.turn_off_false_clicks() }
+  }
+
   match options.command {
     :patterns(_, choice) => sections(loaded, choice, report.patterns)
     :coincidences(_, choice) => sections(loaded, choice, report.coincidences)

@@ -204,3 +204,18 @@ test "rank agrees with dealing out the photons" (trees: [Tree; 3], a: Lamp, b: L
   expect rows.map(row => "{row[0]} {row[1]} {row[4]}")
     == expected.sorted().map(((rank, name, difference)) => "{rank} {name} {difference}")
 }
+
+test "--no-false-clicks is the same as a file without any" with scenarios {
+  command = each("patterns lab", "coincidences lab", "rank lab single pairs")
+  turned_off = run_on(lab, "{command} --no-false-clicks")
+  expect turned_off.exit_code == 0
+  expect turned_off == run_on(lab.replace(", false clicks 10%", ""), command)
+}
+
+test "with false clicks off, one photon never fires two detectors" (tree: Tree) with scenarios {
+  file = "source faint: P(0) = 1/3, P(1) = 2/3\n" + tree.written("tree")
+  command = each("patterns", "coincidences")
+  for row in rows_of(run_on(file, "{command} lab --no-false-clicks").stdout, 1) {
+    if row[0].contains("+") { expect row.last() == "0" }
+  }
+}
