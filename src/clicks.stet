@@ -7,25 +7,38 @@
 // x is the share of the light that's lost or caught by some set of detectors, all the others miss
 // a whole pulse with chance G(x), the sum of chance(n photons) * x^n. A detector clicks in just the
 // cases that remain when those where it's silent are taken from those where it may do anything.
-import big { Nat }
+import big { Nat, power }
 import ./fraction { Fraction }
 import ./optics { Detector, Optics }
 import ./source { Source }
 
+part proofs/total
+
 // Pattern p comes up with chance weights[p] / whole. Sharing one denominator saves reducing a
 // fraction at every step.
 pub type Prediction { pub readonly weights: List<Nat>, pub readonly whole: Nat }
+  // All click patterns, including silence, total exactly one.
+  claim @whole.value() > 0 and total(@weights) == @whole.value()
+
+pub spec fn total(weights: [Nat]) -> Int { weights.sum(weight => weight.value()) }
 
 pub fn predict(source: Source, optics: Optics) -> Prediction {
+  claim result.weights.size == power(2, optics.detectors.size)
+
   coefficients = coefficients_of(source.odds, optics.whole)
   weights = pattern_weights(optics.detectors, coefficients, optics.lost)
+  photon_scale = optics.whole.pow(source.odds.size - 1)
+  whole = source.whole.mul(photon_scale).mul(noise_scale(optics.detectors))
 
-  var whole = source.whole.mul(optics.whole.pow(source.odds.size - 1))
-  for detector in optics.detectors { whole = whole.mul(detector.quiet.add(detector.noisy)) }
+  proof all_light_is_certain(source.odds, optics.whole.value(), coefficients, coefficients.size)
   Prediction { weights, whole }
 }
 
-pub fn Prediction.chance(self, pattern: Size) -> Fraction { Fraction(@weights[pattern], @whole) }
+pub fn Prediction.chance(self, pattern: Size) -> Fraction {
+  claim result.equals(@weights[pattern].value(), @whole.value())
+
+  Fraction(@weights[pattern], @whole)
+}
 
 // The positions of the detectors that click in a pattern.
 pub fn members(pattern: Size) -> List<Size> {
@@ -39,20 +52,49 @@ pub fn members(pattern: Size) -> List<Size> {
   positions
 }
 
+// The common denominator of the detectors' false clicks.
+fn noise_scale(detectors: [Detector]) -> Nat {
+  claim result.value() == noise_product(detectors)
+
+  var product = Nat.from_u64(1)
+  for at, detector in reverse detectors {
+    invariant product.value() == noise_product(detectors[at..])
+
+    product = detector.quiet.add(detector.noisy).mul(product)
+  }
+
+  product
+}
+
 // The coefficients of G, lowest first, scaled so that G can be given a whole number out of `whole`.
 fn coefficients_of(odds: [Nat], whole: Nat) -> List<Nat> {
+  claim are_coefficients(result, odds, whole.value())
+
   List.filled_by(odds.size, count => odds[count].mul(whole.pow(odds.size - 1 - count)))
 }
 
 fn evaluate(coefficients: [Nat], x: Nat) -> Nat {
+  claim result.value() == polynomial(coefficients, x.value(), coefficients.size)
+
   var sum = Nat.zero()
-  for coefficient in reverse coefficients { sum = coefficient.add(x.mul(sum)) }
+  for at, coefficient in reverse coefficients {
+    invariant polynomial(coefficients, x.value(), at) + sum.value() * power(x.value(), at)
+      == polynomial(coefficients, x.value(), coefficients.size)
+
+    sum = coefficient.add(x.mul(sum))
+  }
+
   sum
 }
 
 // The weight of each pattern of `detectors`, in pulses whose other photons all fall in a share of
 // the light called `elsewhere`.
 fn pattern_weights(detectors: [Detector], coefficients: [Nat], elsewhere: Nat) -> List<Nat> {
+  spec all_light = elsewhere.value() + detectors.sum(detector => detector.caught.value())
+  claim result.size == power(2, detectors.size)
+  claim total(result)
+    == noise_product(detectors) * polynomial(coefficients, all_light, coefficients.size)
+
   first = detectors.first() else return [evaluate(coefficients, elsewhere)]
   when_missed = pattern_weights(detectors[1..], coefficients, elsewhere)
   either_way = pattern_weights(detectors[1..], coefficients, elsewhere.add(first.caught))
@@ -60,6 +102,9 @@ fn pattern_weights(detectors: [Detector], coefficients: [Nat], elsewhere: Nat) -
   any_noise = first.quiet.add(first.noisy)
   var weights = List<Nat>()
   for rest in 0..when_missed.size {
+    invariant weights.size == 2 * rest
+    invariant total(weights) == any_noise.value() * total(either_way[..rest])
+
     silent = first.quiet.mul(when_missed[rest])
     clicked =
       any_noise.mul(either_way[rest]).checked_sub(silent) else panic("a chance is never negative")

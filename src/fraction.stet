@@ -3,12 +3,19 @@ import big { Nat }
 
 // It's always in lowest terms, so `==` compares values.
 pub type Fraction { pub readonly numerator: Nat, pub readonly denominator: Nat }
+  claim @denominator.value() > 0
+
+// Whether the fraction equals top / bottom.
+pub spec fn Fraction.equals(self, top: Int, bottom: Int) -> Bool {
+  @numerator.value() * bottom == top * @denominator.value()
+}
 
 // How many digits `rounded` shows, not counting leading zeros.
 const significant_digits = 6
 
 pub fn Fraction.new(numerator: Nat, denominator: Nat) -> Fraction {
   require not denominator.is_zero()
+  claim result.equals(numerator.value(), denominator.value())
 
   common = numerator.gcd(denominator)
   Fraction {
@@ -18,6 +25,8 @@ pub fn Fraction.new(numerator: Nat, denominator: Nat) -> Fraction {
 }
 
 fn divide_exactly(number: Nat, divisor: Nat) -> Nat {
+  claim divisor.value() > 0 and result.value() * divisor.value() == number.value()
+
   division = number.div_rem(divisor) else panic("a divisor is never zero")
   if not division.remainder.is_zero() { panic("the divisor leaves no remainder") }
   division.quotient
@@ -58,8 +67,15 @@ pub fn total(fractions: [Fraction]) -> Fraction {
 pub data CommonTerms { numerators: List<Nat>, denominator: Nat }
 
 pub fn in_common_terms(fractions: [Fraction]) -> CommonTerms {
+  claim result.denominator.value() > 0 and result.numerators.size == fractions.size
+  claim every at, fraction in fractions {
+    fraction.equals(result.numerators[at].value(), result.denominator.value())
+  }
+
   var denominator = Nat.from_u64(1)
   for fraction in fractions {
+    invariant denominator.value() > 0
+
     shared_factor = denominator.gcd(fraction.denominator)
     denominator = denominator.mul(divide_exactly(fraction.denominator, shared_factor))
   }

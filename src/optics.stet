@@ -13,6 +13,9 @@ pub type Optics {
   pub readonly lost: Nat,
   pub readonly whole: Nat,
 }
+  claim @whole.value() > 0
+  claim @lost.value() + @detectors.sum(detector => detector.caught.value()) == @whole.value()
+  claim every detector in @detectors { detector.noisy.value() + detector.quiet.value() > 0 }
 
 // A detector, with the chance that a photon from the source reaches it and is detected.
 pub data Reach { name: Text, caught: Fraction, false_clicks: Fraction }

@@ -6,6 +6,7 @@ pub type PhotonCount = Int where 0 <= it < Size.max_items()
 
 // A pulse has n photons with chance odds[n] / whole. The list ends at the most that it can have.
 pub type Source { pub readonly odds: List<Nat>, pub readonly whole: Nat }
+  claim @whole.value() > 0 and @odds.sum(odds => odds.value()) == @whole.value()
 
 pub data WrongTotal { total: Fraction }
 
