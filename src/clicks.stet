@@ -10,9 +10,10 @@
 import big { Nat, power }
 import ./fraction { Fraction }
 import ./optics { Detector, Optics }
+import ./physics { has_first, in_flight, including, pulse_weight, settled, when_caught }
 import ./source { Source }
 
-part proofs/total
+part proofs/total, proofs/exactness
 
 // Pattern p comes up with chance weights[p] / whole. Sharing one denominator saves reducing a
 // fraction at every step.
@@ -25,12 +26,23 @@ pub spec fn total(weights: [Nat]) -> Int { weights.sum(weight => weight.value())
 pub fn predict(source: Source, optics: Optics) -> Prediction {
   claim result.weights.size == power(2, optics.detectors.size)
 
+  // Each weight is what following the photons one at a time would give.
+  claim every pattern, weight in result.weights {
+    weight.value() == pulse_weight(source, optics, pattern, source.odds.size)
+  }
+
   coefficients = coefficients_of(source.odds, optics.whole)
   weights = pattern_weights(optics.detectors, coefficients, optics.lost)
   photon_scale = optics.whole.pow(source.odds.size - 1)
   whole = source.whole.mul(photon_scale).mul(noise_scale(optics.detectors))
 
   proof all_light_is_certain(source.odds, optics.whole.value(), coefficients, coefficients.size)
+  prove every pattern, weight in weights {
+    weight.value() == pulse_weight(source, optics, pattern, source.odds.size)
+  } by {
+    mixture_is_the_pulse(source, optics, pattern, coefficients, coefficients.size)
+  }
+
   Prediction { weights, whole }
 }
 
@@ -94,7 +106,11 @@ fn pattern_weights(detectors: [Detector], coefficients: [Nat], elsewhere: Nat) -
   claim result.size == power(2, detectors.size)
   claim total(result)
     == noise_product(detectors) * polynomial(coefficients, all_light, coefficients.size)
+  claim every pattern, weight in result {
+    weight.value() == mixed(detectors, pattern, coefficients, elsewhere.value(), coefficients.size)
+  }
 
+  proof mixing_commutes(detectors, 0, coefficients, elsewhere.value(), coefficients.size)
   first = detectors.first() else return [evaluate(coefficients, elsewhere)]
   when_missed = pattern_weights(detectors[1..], coefficients, elsewhere)
   either_way = pattern_weights(detectors[1..], coefficients, elsewhere.add(first.caught))
@@ -104,6 +120,19 @@ fn pattern_weights(detectors: [Detector], coefficients: [Nat], elsewhere: Nat) -
   for rest in 0..when_missed.size {
     invariant weights.size == 2 * rest
     invariant total(weights) == any_noise.value() * total(either_way[..rest])
+    invariant every pattern, weight in weights {
+      weight.value()
+        == mixed(detectors, pattern, coefficients, elsewhere.value(), coefficients.size)
+    }
+
+    proof mixing_commutes(detectors, 2 * rest, coefficients, elsewhere.value(), coefficients.size)
+    proof mixing_commutes(
+      detectors,
+      2 * rest + 1,
+      coefficients,
+      elsewhere.value(),
+      coefficients.size,
+    )
 
     silent = first.quiet.mul(when_missed[rest])
     clicked =
