@@ -9,11 +9,11 @@
 // cases that remain when those where it's silent are taken from those where it may do anything.
 import big { Nat, power }
 import ./fraction { Fraction }
-import ./optics { Detector, Optics }
+import ./optics { Detector, Optics, has_no_false_clicks }
 import ./physics { has_first, in_flight, including, pulse_weight, settled, when_caught }
 import ./source { Source }
 
-part proofs/total, proofs/exactness
+part proofs/total, proofs/exactness, proofs/few_photons
 
 // Pattern p comes up with chance weights[p] / whole. Sharing one denominator saves reducing a
 // fraction at every step.
@@ -23,12 +23,27 @@ pub type Prediction { pub readonly weights: List<Nat>, pub readonly whole: Nat }
 
 pub spec fn total(weights: [Nat]) -> Int { weights.sum(weight => weight.value()) }
 
+pub spec fn click_count(pattern: Int) -> Int {
+  if pattern <= 0 { 0 } else { pattern % 2 + click_count(pattern / 2) }
+}
+
 pub fn predict(source: Source, optics: Optics) -> Prediction {
   claim result.weights.size == power(2, optics.detectors.size)
 
   // Each weight is what following the photons one at a time would give.
   claim every pattern, weight in result.weights {
     weight.value() == pulse_weight(source, optics, pattern, source.odds.size)
+  }
+
+  // With false clicks off, one photon never fires two detectors, nor two photons three, and so on.
+  claim every pattern, weight in result.weights {
+    if has_no_false_clicks(optics.detectors) and source.emits_fewer_than(click_count(pattern)) {
+      weight.value() == 0
+    }
+  } by {
+    if has_no_false_clicks(optics.detectors) and source.emits_fewer_than(click_count(pattern)) {
+      too_few_in_pulse(source, optics, pattern, source.odds.size)
+    }
   }
 
   coefficients = coefficients_of(source.odds, optics.whole)
@@ -54,8 +69,12 @@ pub fn Prediction.chance(self, pattern: Size) -> Fraction {
 
 // The positions of the detectors that click in a pattern.
 pub fn members(pattern: Size) -> List<Size> {
+  claim result.size == click_count(pattern)
+
   var positions = List<Size>(), rest = pattern, position = 0
   while rest > 0 {
+    invariant positions.size + click_count(rest) == click_count(pattern)
+
     if rest % 2 == 1 { positions.push(position) }
     rest /= 2
     position += 1

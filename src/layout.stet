@@ -1,7 +1,7 @@
 // Checks that a layout is a branching tree, and follows the light through it to the detectors.
 import ./fraction { Fraction }
 import ./mistake { Mistake }
-import ./optics { Optics, Reach }
+import ./optics { Optics, Reach, has_no_false_clicks }
 
 // The name of the part at which light enters.
 pub const input = "input"
@@ -48,9 +48,19 @@ pub fn Layout.new(name: Str, line: Int, parts: [Part]) -> Layout {
 }
 
 // The detectors are in the order in which they were described.
-pub fn Layout.optics(self) -> Optics { Optics(@reaches) }
+pub fn Layout.optics(self) -> Optics {
+  claim if @false_clicks_are_off() { has_no_false_clicks(result.detectors) }
+
+  Optics(@reaches)
+}
+
+pub spec fn Layout.false_clicks_are_off(self) -> Bool {
+  every reach in @reaches { reach.false_clicks.numerator.value() == 0 }
+}
 
 pub fn Layout.turn_off_false_clicks(edit self) {
+  claim @false_clicks_are_off()
+
   for edit reach in @reaches { reach.false_clicks = fraction.zero() }
 }
 

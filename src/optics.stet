@@ -7,6 +7,10 @@ import ./fraction { Fraction }
 // false click during a pulse are `noisy` to `quiet`.
 pub data Detector { name: Text, caught: Nat, noisy: Nat, quiet: Nat }
 
+pub spec fn has_no_false_clicks(detectors: [Detector]) -> Bool {
+  every detector in detectors { detector.noisy.value() == 0 }
+}
+
 // A photon is lost with chance lost / whole.
 pub type Optics {
   pub readonly detectors: List<Detector>,
@@ -20,8 +24,18 @@ pub type Optics {
 // A detector, with the chance that a photon from the source reaches it and is detected.
 pub data Reach { name: Text, caught: Fraction, false_clicks: Fraction }
 
+pub spec fn Reach.is_kept_by(self, detector: Detector, whole: Int) -> Bool {
+  detector.name == @name
+    and @caught.equals(detector.caught.value(), whole)
+    and detector.noisy.value() == @false_clicks.numerator.value()
+    and detector.noisy.value() + detector.quiet.value() == @false_clicks.denominator.value()
+}
+
 // The chances of being caught can't total more than one, and nor can a chance of a false click.
 pub fn Optics.new(reaches: [Reach]) -> Optics {
+  claim result.detectors.size == reaches.size
+  claim every at, reach in reaches { reach.is_kept_by(result.detectors[at], result.whole.value()) }
+
   terms = fraction.in_common_terms(reaches.map(reach => reach.caught))
   var detectors = List<Detector>(), lost = terms.denominator
   for at, reach in reaches {

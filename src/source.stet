@@ -8,6 +8,10 @@ pub type PhotonCount = Int where 0 <= it < Size.max_items()
 pub type Source { pub readonly odds: List<Nat>, pub readonly whole: Nat }
   claim @whole.value() > 0 and @odds.sum(odds => odds.value()) == @whole.value()
 
+pub spec fn Source.emits_fewer_than(self, photons: Int) -> Bool {
+  every count, odds in @odds { count < photons or odds.value() == 0 }
+}
+
 pub data WrongTotal { total: Fraction }
 
 // Fails unless the chances total exactly one. A count that isn't given has no chance.
