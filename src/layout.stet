@@ -23,9 +23,19 @@ pub type Layout { pub readonly name: Text, reaches: List<Reach> }
 // Two beams enter the part called `name`.
 pub data Rejoin { name: Text, first_line: Int, second_line: Int }
 
+// Two paths that part can only meet again where two beams enter one part.
+pub spec fn rejoins(beams: [Beam]) -> Bool {
+  any later in 0..beams.size {
+    beams[later].to is not none and any earlier in 0..later { beams[earlier].to == beams[later].to }
+  }
+}
+
 // Parts may come in any order. `line` is where the layout begins.
 pub fn Layout.new(name: Str, line: Int, parts: [Part]) -> Layout {
-  refuse_rejoining(all_beams(parts))
+  // A layout whose paths rejoin is refused, and no other is refused for that reason.
+  claim (fails Rejoin) == rejoins(parts.flat_map(part => part.beams()))
+
+  refuse_rejoining(parts.flat_map(part => part.beams()))
 
   by_name = index_parts(parts)
   if not by_name.has(input) {
@@ -64,19 +74,29 @@ pub fn Layout.turn_off_false_clicks(edit self) {
   for edit reach in @reaches { reach.false_clicks = fraction.zero() }
 }
 
-fn Part.beams(self) -> List<Beam> {
+fn Part.beams(self) -> [Beam] {
   match @action {
     :passes(beams) => beams
     :detects(_) => []
   }
 }
 
-fn all_beams(parts: [Part]) -> List<Beam> { parts.flat_map(part => part.beams()) }
-
 // Beams that meet could interfere, even one that carries no light today or one that loops back.
 fn refuse_rejoining(beams: [Beam]) {
+  claim fails == rejoins(beams)
+
   var entered_on_line = Map<Text, Int>()
-  for beam in beams {
+  for at, beam in beams {
+    invariant every name: Text {
+      entered_on_line.has(name) == any earlier in 0..at { beams[earlier].to == name }
+    }
+
+    invariant every later in 0..at {
+      every earlier in 0..later {
+        beams[later].to is none or beams[earlier].to != beams[later].to
+      }
+    }
+
     name = beam.to else continue
     if entered_on_line.get(name) is some(first_line) {
       fail Rejoin { name, first_line, second_line: beam.line }
