@@ -17,7 +17,13 @@ part proofs/total, proofs/exactness, proofs/few_photons
 
 // Pattern p comes up with chance weights[p] / whole. Sharing one denominator saves reducing a
 // fraction at every step.
-pub type Prediction { pub readonly weights: List<Nat>, pub readonly whole: Nat }
+pub type Prediction {
+  pub readonly detector_count: Size,
+  pub readonly weights: List<Nat>,
+  pub readonly whole: Nat,
+}
+  claim @weights.size == power(2, @detector_count)
+
   // All click patterns, including silence, total exactly one.
   claim @whole.value() > 0 and total(@weights) == @whole.value()
 
@@ -28,7 +34,7 @@ pub spec fn click_count(pattern: Int) -> Int {
 }
 
 pub fn predict(source: Source, optics: Optics) -> Prediction {
-  claim result.weights.size == power(2, optics.detectors.size)
+  claim result.detector_count == optics.detectors.size
 
   // Each weight is what following the photons one at a time would give.
   claim every pattern, weight in result.weights {
@@ -58,7 +64,7 @@ pub fn predict(source: Source, optics: Optics) -> Prediction {
     mixture_is_the_pulse(source, optics, pattern, coefficients, coefficients.size)
   }
 
-  Prediction { weights, whole }
+  Prediction { detector_count: optics.detectors.size, weights, whole }
 }
 
 pub fn Prediction.chance(self, pattern: Size) -> Fraction {

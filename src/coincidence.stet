@@ -1,20 +1,60 @@
 // How often detectors fire together, added up from the click patterns.
-import big { Nat }
-import ./clicks { Prediction }
+import big { Nat, power }
+import ./clicks { Prediction, click_count }
 
-// For each group of detectors, numbered as a pattern is, the weight of the pulses in which they all
-// click, whatever the others do. There's a weight for each pattern, so their count is a power of
-// two.
-pub fn group_weights(weights: [Nat]) -> List<Nat> {
-  if weights.size <= 1 { return copy weights }
+// Whether every detector in the group clicks in the pattern. Groups are numbered as patterns are.
+pub spec fn all_click(group: Int, pattern: Int) -> Bool {
+  group <= 0 or (group % 2 <= pattern % 2 and all_click(group / 2, pattern / 2))
+}
 
-  // Split the patterns by what the first detector does, and add up each half.
+// The total weight of the patterns before `end` in which the whole group clicks.
+pub spec fn together(weights: [Nat], group: Int, end: Int) -> Int {
+  if not (0 < end <= weights.size) { return 0 }
+  together(weights, group, end - 1)
+    + if all_click(group, end - 1) { weights[end - 1].value() } else { 0 }
+}
+
+// The total weight of the patterns before `end` that have this many clicks.
+pub spec fn with_clicks(weights: [Nat], count: Int, end: Int) -> Int {
+  if not (0 < end <= weights.size) { return 0 }
+  with_clicks(weights, count, end - 1)
+    + if click_count(end - 1) == count { weights[end - 1].value() } else { 0 }
+}
+
+// For each group of detectors, the weight of the pulses in which they all click, whatever the
+// others do.
+pub fn group_weights(prediction: Prediction) -> List<Nat> {
+  claim result.size == prediction.weights.size
+  claim every group, weight in result {
+    weight.value() == together(prediction.weights, group, result.size)
+  }
+
+  add_up_groups(prediction.weights, prediction.detector_count)
+}
+
+// Splits the patterns by what the first detector does, and adds up each half.
+fn add_up_groups(weights: [Nat], detector_count: Size) -> List<Nat> {
+  proved require weights.size == power(2, detector_count)
+  claim result.size == weights.size
+  claim every group, weight in result { weight.value() == together(weights, group, weights.size) }
+
+  if detector_count == 0 { return copy weights }
+
   half = weights.size / 2
-  when_silent = group_weights(List.filled_by(half, rest => weights[2 * rest]))
-  when_clicked = group_weights(List.filled_by(half, rest => weights[2 * rest + 1]))
+  silent = List.filled_by(half, rest => weights[2 * rest])
+  clicked = List.filled_by(half, rest => weights[2 * rest + 1])
+  when_silent = add_up_groups(silent, detector_count - 1)
+  when_clicked = add_up_groups(clicked, detector_count - 1)
 
   var groups = List<Nat>()
   for rest in 0..half {
+    invariant groups.size == 2 * rest
+    invariant every group, weight in groups {
+      weight.value() == together(weights, group, weights.size)
+    }
+
+    proof halves_add_up(weights, silent, clicked, 2 * rest, half)
+    proof halves_add_up(weights, silent, clicked, 2 * rest + 1, half)
     groups.push(when_silent[rest].add(when_clicked[rest]))
     groups.push(when_clicked[rest])
   }
@@ -22,13 +62,45 @@ pub fn group_weights(weights: [Nat]) -> List<Nat> {
   groups
 }
 
+proof fn halves_add_up(weights: [Nat], silent: [Nat], clicked: [Nat], group: Int, end: Int) {
+  require group >= 0,
+    0 <= end <= silent.size,
+    silent.size == clicked.size,
+    weights.size == 2 * silent.size
+  require every rest in 0..silent.size {
+    silent[rest] == weights[2 * rest] and clicked[rest] == weights[2 * rest + 1]
+  }
+
+  decreases end
+  claim together(weights, group, 2 * end)
+    == together(clicked, group / 2, end)
+      + if group % 2 == 0 { together(silent, group / 2, end) } else { 0 }
+
+  if end > 0 {
+    halves_add_up(weights, silent, clicked, group, end - 1)
+    prove all_click(group, 2 * end - 1) == all_click(group / 2, end - 1)
+    prove all_click(group, 2 * end - 2) == (group % 2 == 0 and all_click(group / 2, end - 1))
+    prove together(weights, group, 2 * end - 1)
+      == together(weights, group, 2 * end - 2)
+        + if all_click(group, 2 * end - 2) { silent[end - 1].value() } else { 0 }
+  }
+}
+
 // Item n is the weight of the pulses in which exactly n detectors click.
 pub fn count_weights(prediction: Prediction) -> List<Nat> {
-  var counts = List<Nat>()
+  claim result.size == prediction.detector_count + 1
+  claim every count, weight in result {
+    weight.value() == with_clicks(prediction.weights, count, prediction.weights.size)
+  }
+
+  var counts = List.filled(prediction.detector_count + 1, Nat.zero())
   for pattern, weight in prediction.weights {
-    count = clicks.members(pattern).size
-    counts.grow_to(count + 1, Nat.zero())
-    counts[count] = counts[count].add(weight)
+    invariant every count, sum in counts {
+      sum.value() == with_clicks(prediction.weights, count, pattern)
+    }
+
+    clicked = clicks.members(pattern).size
+    counts[clicked] = counts[clicked].add(weight)
   }
 
   counts

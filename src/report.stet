@@ -25,7 +25,7 @@ pub fn coincidences(detectors: [Detector], prediction: Prediction) -> Text {
 }
 
 fn group_table(detectors: [Detector], prediction: Prediction) -> Text {
-  groups = coincidence.group_weights(prediction.weights)
+  groups = coincidence.group_weights(prediction)
   var rows: List<List<Text>> = [["At least these click", "Correlation", "Chance", "Exactly"]]
   for group in reading_order(groups.size)[1..] {
     chance = Fraction(groups[group], prediction.whole)
