@@ -42,8 +42,21 @@ pub fn one() -> Fraction {
 
 pub fn Fraction.is_zero(self) -> Bool { @numerator.is_zero() }
 
+pub spec fn Fraction.is_above(self, other: Fraction) -> Bool {
+  opaque
+  @numerator.value() * other.denominator.value() > other.numerator.value() * @denominator.value()
+}
+
 pub fn Fraction.exceeds(self, other: Fraction) -> Bool {
+  claim result == @is_above(other)
+
   @numerator.mul(other.denominator).compare(other.numerator.mul(@denominator)) > 0
+}
+
+// Fractions are in a consistent order, which sorting needs.
+pub proof fn order_is_consistent(a: Fraction, b: Fraction, c: Fraction) {
+  claim not (a.is_above(b) and b.is_above(a))
+  claim if a.is_above(c) { a.is_above(b) or b.is_above(c) }
 }
 
 pub fn Fraction.plus(self, other: Fraction) -> Fraction {

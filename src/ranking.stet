@@ -7,13 +7,28 @@ import ./source { Source }
 
 pub data Score { layout: Text, difference: Fraction }
 
+// The sum of the gaps between the chances of the patterns before `end`, over both denominators.
+pub spec fn total_gap(first: Prediction, second: Prediction, end: Int) -> Int {
+  if not (0 < end <= min(first.weights.size, second.weights.size)) { return 0 }
+
+  a = first.weights[end - 1].value() * second.whole.value()
+  b = second.weights[end - 1].value() * first.whole.value()
+  total_gap(first, second, end - 1) + max(a - b, b - a)
+}
+
 // The total variation distance between two predictions for one layout: half the sum of the gaps
 // between their chances. It's 0 if they look the same, and 1 if no pattern can come from both.
 pub fn difference(first: Prediction, second: Prediction) -> Fraction {
   require first.weights.size == second.weights.size
+  claim result.equals(
+    total_gap(first, second, first.weights.size),
+    2 * first.whole.value() * second.whole.value(),
+  )
 
   var gaps = Nat.zero()
   for pattern in 0..first.weights.size {
+    invariant gaps.value() == total_gap(first, second, pattern)
+
     gaps = gaps.add(
       gap(first.weights[pattern].mul(second.whole), second.weights[pattern].mul(first.whole))
     )
@@ -32,7 +47,20 @@ pub fn Score.right_guess(self) -> Fraction {
   @difference.plus(fraction.one()).times(Fraction(Nat.from_u64(1), Nat.from_u64(2)))
 }
 
+pub spec fn is_best_first(scores: [Score]) -> Bool {
+  every later in 0..scores.size {
+    every earlier in 0..later {
+      not scores[later].difference.is_above(scores[earlier].difference)
+    }
+  }
+}
+
 pub fn rank(layouts: [Layout], first: Source, second: Source) -> List<Score> {
+  // No layout is left out, or ranked above one that tells the sources apart better.
+  claim result.size == layouts.size
+  claim every layout in layouts { result.any(score => score.layout == layout.name) }
+  claim is_best_first(result)
+
   best_first(layouts.map(layout => {
     optics = layout.optics()
     apart = difference(clicks.predict(first, optics), clicks.predict(second, optics))
@@ -40,8 +68,50 @@ pub fn rank(layouts: [Layout], first: Source, second: Source) -> List<Score> {
   }))
 }
 
-// Layouts that tie keep their order.
-fn best_first(take scores: List<Score>) -> List<Score> {
-  scores.sort_with((a, b) => a.difference.exceeds(b.difference))
-  scores
+// Layouts that tie keep their order. This isn't `sort_with`, whose order is only proved for a
+// comparison that can't run out of room, as multiplying big numbers could.
+fn best_first(scores: [Score]) -> List<Score> {
+  claim is_permutation(result, scores) and is_best_first(result)
+
+  var sorted = List<Score>()
+  for done, score in scores {
+    invariant is_permutation(sorted, scores[..done]) and is_best_first(sorted)
+
+    at = place_for(score.difference, sorted)
+    sorted.insert(at, score)
+  }
+
+  sorted
+}
+
+// The position of the first score that `difference` beats, found by halving.
+fn place_for(difference: Fraction, sorted: [Score]) -> Size {
+  proved require is_best_first(sorted)
+  claim result <= sorted.size
+  claim every at, score in sorted { difference.is_above(score.difference) == (at >= result) }
+  claim every at, score in sorted { at < result or not score.difference.is_above(difference) }
+
+  var low = 0, high = sorted.size
+  while low < high {
+    invariant 0 <= low <= high <= sorted.size
+    invariant every at in 0..low { not difference.is_above(sorted[at].difference) }
+    invariant every at in high..sorted.size { difference.is_above(sorted[at].difference) }
+
+    middle = (low + high) / 2
+    if difference.exceeds(sorted[middle].difference) {
+      prove every at in middle..sorted.size { difference.is_above(sorted[at].difference) } by {
+        fraction.order_is_consistent(difference, sorted[at].difference, sorted[middle].difference)
+      }
+
+      high = middle
+    } else {
+      prove every at in 0..=middle { not difference.is_above(sorted[at].difference) } by {
+        fraction.order_is_consistent(difference, sorted[middle].difference, sorted[at].difference)
+      }
+
+      low = middle + 1
+    }
+  }
+
+  low
 }
