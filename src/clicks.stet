@@ -160,6 +160,18 @@ fn pattern_weights(detectors: [Detector], coefficients: [Nat], elsewhere: Nat) -
     )
 
     silent = first.quiet.mul(when_missed[rest])
+
+    // No chance is negative, so the panic below can't happen.
+    prove silent.value() <= any_noise.value() * either_way[rest].value() by {
+      mixture_is_not_negative(
+        detectors,
+        2 * rest + 1,
+        coefficients,
+        elsewhere.value(),
+        coefficients.size,
+      )
+    }
+
     clicked =
       any_noise.mul(either_way[rest]).checked_sub(silent) else panic("a chance is never negative")
     weights.push(silent)

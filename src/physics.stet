@@ -28,6 +28,7 @@ pub spec fn in_flight(
   lost: Int,
 ) -> Int {
   decreases (max(photons, 0), 0)
+  claim if lost >= 0 { result >= 0 }
 
   if photons <= 0 { return settled(detectors, pattern, hit) }
   lost * in_flight(detectors, pattern, hit, photons - 1, lost)
@@ -44,6 +45,7 @@ pub spec fn when_caught(
   among: Int,
 ) -> Int {
   decreases (max(photons, 0), max(among, 0))
+  claim if lost >= 0 { result >= 0 }
 
   if not (0 < among <= detectors.size) { return 0 }
   at = among - 1
@@ -60,6 +62,8 @@ pub spec fn when_caught(
 // The weight of a pattern once every photon has landed. A detector that was hit is sure to click,
 // however many photons it caught, and any other clicks only falsely.
 pub spec fn settled(detectors: [Detector], pattern: Int, hit: Int) -> Int {
+  claim result >= 0
+
   first = detectors.first() else return 1
   stays_silent = if has_first(hit) { 0 } else { first.quiet.value() }
   clicks = first.quiet.value() + first.noisy.value() - stays_silent

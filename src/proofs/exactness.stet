@@ -186,3 +186,20 @@ proof fn mixture_is_the_pulse(
     subtraction_follows_photons(optics.detectors, pattern, 0, terms - 1, optics.lost.value())
   }
 }
+
+proof fn mixture_is_not_negative(
+  detectors: [Detector],
+  pattern: Int,
+  coefficients: [Nat],
+  x: Int,
+  terms: Int,
+) {
+  require x >= 0, 0 <= terms <= coefficients.size
+  decreases terms
+  claim mixed(detectors, pattern, coefficients, x, terms) >= 0
+
+  if terms > 0 {
+    mixture_is_not_negative(detectors, pattern, coefficients, x, terms - 1)
+    subtraction_follows_photons(detectors, pattern, 0, terms - 1, x)
+  }
+}
