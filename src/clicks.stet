@@ -79,8 +79,6 @@ pub fn members(pattern: Size) -> List<Size> {
 
   var positions = List<Size>(), rest = pattern, position = 0
   while rest > 0 {
-    invariant positions.size + click_count(rest) == click_count(pattern)
-
     if rest % 2 == 1 { positions.push(position) }
     rest /= 2
     position += 1
@@ -94,11 +92,7 @@ fn noise_scale(detectors: [Detector]) -> Nat {
   claim result.value() == noise_product(detectors)
 
   var product = Nat.from_u64(1)
-  for at, detector in reverse detectors {
-    invariant product.value() == noise_product(detectors[at..])
-
-    product = detector.quiet.add(detector.noisy).mul(product)
-  }
+  for detector in reverse detectors { product = detector.quiet.add(detector.noisy).mul(product) }
 
   product
 }

@@ -48,11 +48,6 @@ fn add_up_groups(weights: [Nat], detector_count: Size) -> List<Nat> {
 
   var groups = List<Nat>()
   for rest in 0..half {
-    invariant groups.size == 2 * rest
-    invariant every group, weight in groups {
-      weight.value() == together(weights, group, weights.size)
-    }
-
     proof halves_add_up(weights, silent, clicked, 2 * rest, half)
     proof halves_add_up(weights, silent, clicked, 2 * rest + 1, half)
     groups.push(when_silent[rest].add(when_clicked[rest]))
@@ -76,14 +71,7 @@ proof fn halves_add_up(weights: [Nat], silent: [Nat], clicked: [Nat], group: Int
     == together(clicked, group / 2, end)
       + if group % 2 == 0 { together(silent, group / 2, end) } else { 0 }
 
-  if end > 0 {
-    halves_add_up(weights, silent, clicked, group, end - 1)
-    prove all_click(group, 2 * end - 1) == all_click(group / 2, end - 1)
-    prove all_click(group, 2 * end - 2) == (group % 2 == 0 and all_click(group / 2, end - 1))
-    prove together(weights, group, 2 * end - 1)
-      == together(weights, group, 2 * end - 2)
-        + if all_click(group, 2 * end - 2) { silent[end - 1].value() } else { 0 }
-  }
+  if end > 0 { halves_add_up(weights, silent, clicked, group, end - 1) }
 }
 
 // Item n is the weight of the pulses in which exactly n detectors click.

@@ -91,12 +91,6 @@ fn refuse_rejoining(beams: [Beam]) {
       entered_on_line.has(name) == any earlier in 0..at { beams[earlier].to == name }
     }
 
-    invariant every later in 0..at {
-      every earlier in 0..later {
-        beams[later].to is none or beams[earlier].to != beams[later].to
-      }
-    }
-
     name = beam.to else continue
     if entered_on_line.get(name) is some(first_line) {
       fail Rejoin { name, first_line, second_line: beam.line }

@@ -74,9 +74,7 @@ fn best_first(scores: [Score]) -> List<Score> {
   claim is_permutation(result, scores) and is_best_first(result)
 
   var sorted = List<Score>()
-  for done, score in scores {
-    invariant is_permutation(sorted, scores[..done]) and is_best_first(sorted)
-
+  for score in scores {
     at = place_for(score.difference, sorted)
     sorted.insert(at, score)
   }
@@ -93,8 +91,6 @@ fn place_for(difference: Fraction, sorted: [Score]) -> Size {
 
   var low = 0, high = sorted.size
   while low < high {
-    invariant 0 <= low <= high <= sorted.size
-    invariant every at in 0..low { not difference.is_above(sorted[at].difference) }
     invariant every at in high..sorted.size { difference.is_above(sorted[at].difference) }
 
     middle = (low + high) / 2

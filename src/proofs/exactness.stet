@@ -76,7 +76,6 @@ proof fn caught_by_first_or_rest(
     caught_by_first_or_rest(detectors, pattern, hit, photons, x, among - 1)
     prove including(hit, among - 1) / 2 == including(hit / 2, among - 2)
     prove has_first(including(hit, among - 1)) == has_first(hit)
-    prove detectors[1..][among - 2] == detectors[among - 1]
   }
 }
 

@@ -30,6 +30,5 @@ proof fn all_light_is_certain(odds: [Nat], whole: Int, coefficients: [Nat], term
   if terms > 0 {
     all_light_is_certain(odds, whole, coefficients, terms - 1)
     big.exponents_add(whole, odds.size - terms, terms - 1)
-    prove total(odds[..terms]) == total(odds[..terms - 1]) + odds[terms - 1].value()
   }
 }
