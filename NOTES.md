@@ -8,6 +8,8 @@
   counts whatever C does, as a coincidence counter would. "A and B and no other" is a click pattern.
 - **Are a source's "odds" chances or relative weights?** Here they're chances, and a source whose
   chances don't total exactly one is refused, since rescaling them would hide a typing mistake.
+- **Is a false click "rate" per second?** Here it's the chance per pulse, since the spec has no time
+  in it. For a rate in hertz, multiply by the length of the counting window.
 
 ## Rules that must always hold
 1. One photon never fires two detectors when false clicks are turned off.
@@ -18,3 +20,19 @@
 5. The coincidence tables agree with the click patterns.
 6. A layout is never ranked above one that tells the two sources apart better.
 7. A mistake in my bench file is refused with its line, and never turned into numbers.
+
+## Other rules
+- One mistake refuses the whole file, even in a layout that wasn't asked for. Only the first that's
+  found is reported, and nothing goes to standard output.
+- A beam whose share is 0 still counts when paths rejoin. A loop is refused too.
+- Every part has to be on a path from the input. A layout needn't have a detector.
+- A splitter has two beams or more, and a filter has one. Their shares may not total more than 1.
+- A name has letters, digits, `_`, `-` and `.`, and doesn't begin with `-`. Case matters. No part may
+  be called `input` or `dump`, and each layout has its own names.
+- A number's exponent, as in `1e-4`, has to fit in 16 bits.
+- A source with an absurd number of photons, or a layout with dozens of detectors, isn't refused. The
+  program runs until memory runs out.
+- Patterns are listed by their number of clicks, and then in the order of the detectors' lines.
+  Impossible ones are listed with chance 0.
+- A correlation is `-` for one detector, or if a detector in the group never clicks.
+- Only exactly equal differences tie. Tied layouts share a rank, and keep the file's order.

@@ -219,3 +219,11 @@ test "with false clicks off, one photon never fires two detectors" (tree: Tree) 
     if row[0].contains("+") { expect row.last() == "0" }
   }
 }
+
+const example: [u8] = embed "../examples/lab.bench"
+
+test "on the example bench, more detectors help and a filter hurts" with scenarios {
+  rows = rows_of(run_on(example, "rank lab heralded laser").stdout, 1)
+  expect rows.map(row => "{row[1]} {row[3]}")
+    == ["three-way 0.0626621", "two-way 0.0570513", "direct 0.0387404", "filtered 0.00389091"]
+}
