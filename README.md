@@ -85,5 +85,5 @@ refusals, scoring each layout with the right sources, and all that's done to pri
 its labels, rounding, correlations, right guesses and rank numbers. Each command is compared, on
 generated benches, with a separate model that deals out the photons at every splitter.
 
-Checked on every run: the detectors together catch no more light than enters, and reducing a fraction
-leaves no remainder.
+Checked on every run: a source's chances total one, the detectors together catch no more light than
+enters, and reducing a fraction leaves no remainder.

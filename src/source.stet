@@ -16,6 +16,10 @@ pub data WrongTotal { total: Fraction }
 
 // Fails unless the chances total exactly one. A count that isn't given has no chance.
 pub fn Source.new(chances: Map<PhotonCount, Fraction>) -> Source {
+  // This comes first, so that a mistyped count is refused before any room is made for it.
+  total = fraction.total(chances.values())
+  if total != fraction.one() { fail WrongTotal { total } }
+
   var by_count = List<Fraction>()
   for count, chance in chances {
     if chance.is_zero() { continue }
@@ -24,11 +28,9 @@ pub fn Source.new(chances: Map<PhotonCount, Fraction>) -> Source {
   }
 
   terms = fraction.in_common_terms(by_count)
-  var total = Nat.zero()
-  for odds in terms.numerators { total = total.add(odds) }
-  if total.compare(terms.denominator) != 0 {
-    fail WrongTotal { total: Fraction(total, terms.denominator) }
-  }
+  var whole = Nat.zero()
+  for odds in terms.numerators { whole = whole.add(odds) }
+  if whole.compare(terms.denominator) != 0 { panic("the chances were found to total one") }
 
-  Source { odds: terms.numerators, whole: total }
+  Source { odds: terms.numerators, whole }
 }
