@@ -10,6 +10,30 @@ pub spec fn Fraction.equals(self, top: Int, bottom: Int) -> Bool {
   @numerator.value() * bottom == top * @denominator.value()
 }
 
+// A number as the claims work it out: top / bottom, by the rules taught in school, never reduced.
+pub spec data Ratio { top: Int, bottom: Int }
+
+pub spec fn Fraction.is_worth(self, ratio: Ratio) -> Bool { @equals(ratio.top, ratio.bottom) }
+
+pub spec fn Fraction.ratio(self) -> Ratio {
+  Ratio { top: @numerator.value(), bottom: @denominator.value() }
+}
+
+pub spec fn Ratio.plus(self, other: Ratio) -> Ratio {
+  Ratio { top: @top * other.bottom + other.top * @bottom, bottom: @bottom * other.bottom }
+}
+
+pub spec fn Ratio.times(self, other: Ratio) -> Ratio {
+  Ratio { top: @top * other.top, bottom: @bottom * other.bottom }
+}
+
+pub spec fn sum_of(fractions: [Fraction]) -> Ratio {
+  claim result.bottom > 0
+
+  last = fractions.last() else return Ratio { top: 0, bottom: 1 }
+  sum_of(fractions[..fractions.size - 1]).plus(last.ratio())
+}
+
 // How many digits `rounded` shows, not counting leading zeros.
 const significant_digits = 6
 
@@ -33,10 +57,14 @@ fn divide_exactly(number: Nat, divisor: Nat) -> Nat {
 }
 
 pub fn zero() -> Fraction {
+  claim result.equals(0, 1)
+
   Fraction { numerator: Nat.zero(), denominator: Nat.from_u64(1) }
 }
 
 pub fn one() -> Fraction {
+  claim result.equals(1, 1)
+
   Fraction { numerator: Nat.from_u64(1), denominator: Nat.from_u64(1) }
 }
 
@@ -60,6 +88,8 @@ pub proof fn order_is_consistent(a: Fraction, b: Fraction, c: Fraction) {
 }
 
 pub fn Fraction.plus(self, other: Fraction) -> Fraction {
+  claim result.is_worth(@ratio().plus(other.ratio()))
+
   Fraction(
     @numerator.mul(other.denominator).add(other.numerator.mul(@denominator)),
     @denominator.mul(other.denominator),
@@ -67,13 +97,30 @@ pub fn Fraction.plus(self, other: Fraction) -> Fraction {
 }
 
 pub fn Fraction.times(self, other: Fraction) -> Fraction {
+  claim result.is_worth(@ratio().times(other.ratio()))
+
   Fraction(@numerator.mul(other.numerator), @denominator.mul(other.denominator))
 }
 
 pub fn total(fractions: [Fraction]) -> Fraction {
+  claim result.is_worth(sum_of(fractions))
+
   var sum = zero()
-  for fraction in fractions { sum = sum.plus(fraction) }
+  for at, fraction in fractions {
+    invariant sum.is_worth(sum_of(fractions[..at]))
+
+    next = sum.plus(fraction)
+    proof sums_agree(next, sum, sum_of(fractions[..at]), fraction.ratio())
+    sum = next
+  }
+
   sum
+}
+
+// Reducing a term first doesn't change what a sum is worth.
+proof fn sums_agree(sum: Fraction, reduced: Fraction, term: Ratio, other: Ratio) {
+  require reduced.is_worth(term), sum.is_worth(reduced.ratio().plus(other))
+  claim sum.is_worth(term.plus(other))
 }
 
 // Fractions that share a denominator, so that arithmetic on them needs only whole numbers.
