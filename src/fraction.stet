@@ -1,9 +1,30 @@
 // Exact fractions of any size, as people type and read them. None is negative.
 import big { Nat }
 
-// It's always in lowest terms, so `==` compares values.
+part proofs/lowest_terms
+
+// Compare two of them by `is_same_as`. `==` gives the same answer, but only by relying on big's
+// gcd.
 pub type Fraction { pub readonly numerator: Nat, pub readonly denominator: Nat }
   claim @denominator.value() > 0
+  claim if library_gcd_is_right() { gcd(@numerator.value(), @denominator.value()) == 1 }
+
+// Euclid's definition of the greatest common divisor.
+pub spec fn gcd(a: Int, b: Int) -> Int {
+  decreases max(b, 0)
+
+  if b <= 0 or a < 0 { a } else { gcd(b, a % b) }
+}
+
+// big's gcd is tested but not proved. A proved one of our own made some benches twice as slow, so
+// only lowest terms rest on this, and never what a fraction is worth.
+pub spec fn library_gcd_is_right() -> Bool {
+  every a: Nat {
+    every b: Nat {
+      if a.gcd(b) returns common { common.value() == gcd(a.value(), b.value()) }
+    }
+  }
+}
 
 // Whether the fraction equals top / bottom.
 pub spec fn Fraction.equals(self, top: Int, bottom: Int) -> Bool {
@@ -42,10 +63,10 @@ pub fn Fraction.new(numerator: Nat, denominator: Nat) -> Fraction {
   claim result.equals(numerator.value(), denominator.value())
 
   common = numerator.gcd(denominator)
-  Fraction {
-    numerator: divide_exactly(numerator, common),
-    denominator: divide_exactly(denominator, common),
-  }
+  top = divide_exactly(numerator, common)
+  bottom = divide_exactly(denominator, common)
+  proof gcd_scales(common.value(), top.value(), bottom.value())
+  Fraction { numerator: top, denominator: bottom }
 }
 
 fn divide_exactly(number: Nat, divisor: Nat) -> Nat {
@@ -79,6 +100,12 @@ pub fn Fraction.exceeds(self, other: Fraction) -> Bool {
   claim result == @is_above(other)
 
   @numerator.mul(other.denominator).compare(other.numerator.mul(@denominator)) > 0
+}
+
+pub fn Fraction.is_same_as(self, other: Fraction) -> Bool {
+  claim result == @is_worth(other.ratio())
+
+  @numerator.mul(other.denominator).compare(other.numerator.mul(@denominator)) == 0
 }
 
 // Fractions are in a consistent order, which sorting needs.

@@ -38,6 +38,31 @@ test "arithmetic agrees with whole numbers" (a: u16, b: Denominator, c: u16, d: 
   expect left.plus(right) == ratio(Int(a) * d + Int(c) * b, Int(b) * d)
   expect left.times(right) == ratio(Int(a) * c, Int(b) * d)
   expect left.exceeds(right) == (Int(a) * d > Int(c) * b)
+  expect left.is_same_as(right) == (Int(a) * d == Int(c) * b)
+}
+
+fn euclid(first: Nat, second: Nat) -> Nat {
+  var a = first, b = second
+  while a.div_rem(b) is some(division) { a = replace(edit b, division.remainder) }
+  a
+}
+
+// The proof of lowest terms rests on this, as `library_gcd_is_right`.
+test "big's gcd agrees with Euclid's" (a: List<u64>, b: List<u64>, factor: List<u64>) {
+  common = each(Nat.from_u64(1), Nat.from_limbs(factor))
+  (left, right) = (Nat.from_limbs(a).mul(common), Nat.from_limbs(b).mul(common))
+  expect left.gcd(right) == euclid(left, right)
+}
+
+test "neighboring Fibonacci numbers, which take a gcd the most steps, come out in lowest terms" {
+  factor = Nat.from_u64(30).pow(each(0, 1, 40))
+  var smaller = Nat.zero(), larger = Nat.from_u64(1)
+  for _ in 0..500 {
+    reduced = Fraction(smaller.mul(factor), larger.mul(factor))
+    expect (reduced.numerator, reduced.denominator) == (smaller, larger)
+    next = smaller.add(larger)
+    smaller = replace(edit larger, next)
+  }
 }
 
 test "common terms use the least common denominator" {

@@ -70,7 +70,7 @@ pub fn ranks(scores: [Score], first: Str, second: Str) -> Text {
 fn verdict(scores: [Score], first: Str, second: Str) -> Text {
   best = scores[0].difference
   if best.is_zero() { return "No layout tells {first} from {second}" }
-  winners = scores.filter(score => score.difference == best).map(score => score.layout)
+  winners = scores.filter(score => score.difference.is_same_as(best)).map(score => score.layout)
   tie = if winners.size > 1 { " (a tie)" } else { "" }
   "Best at telling {first} from {second}: {winners.join(", ")}{tie}"
 }

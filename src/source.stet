@@ -18,7 +18,7 @@ pub data WrongTotal { total: Fraction }
 pub fn Source.new(chances: Map<PhotonCount, Fraction>) -> Source {
   // This comes first, so that a mistyped count is refused before any room is made for it.
   total = fraction.total(chances.values())
-  if total != fraction.one() { fail WrongTotal { total } }
+  if not total.is_same_as(fraction.one()) { fail WrongTotal { total } }
 
   var by_count = List<Fraction>()
   for count, chance in chances {
