@@ -12,16 +12,42 @@ pub spec fn Source.emits_fewer_than(self, photons: Int) -> Bool {
   every count, odds in @odds { count < photons or odds.value() == 0 }
 }
 
+pub spec fn Source.odds_of(self, photons: Int) -> Int {
+  if 0 <= photons < @odds.size { @odds[photons].value() } else { 0 }
+}
+
+// Each number of photons has the chance that was given for it, or none if it wasn't listed.
+pub spec fn Source.has_chances(self, chances: Map<PhotonCount, Fraction>) -> Bool {
+  every photons: PhotonCount {
+    match chances.get(photons) {
+      some(chance) => chance.equals(@odds_of(photons), @whole.value())
+      none => @odds_of(photons) == 0
+    }
+  }
+}
+
 pub data WrongTotal { total: Fraction }
 
 // Fails unless the chances total exactly one. A count that isn't given has no chance.
 pub fn Source.new(chances: Map<PhotonCount, Fraction>) -> Source {
+  spec given = fraction.sum_of(chances.values())
+  claim fails == (given.top != given.bottom)
+  claim if succeeds { result.has_chances(chances) }
+
   // This comes first, so that a mistyped count is refused before any room is made for it.
   total = fraction.total(chances.values())
   if not total.is_same_as(fraction.one()) { fail WrongTotal { total } }
 
   var by_count = List<Fraction>()
   for count, chance in chances {
+    invariant every photons: PhotonCount {
+      if chances.get(photons) is some(wanted) and not _rest.has(photons) and not wanted.is_zero() {
+        photons < by_count.size and by_count[photons] == wanted
+      } else {
+        photons >= by_count.size or by_count[photons].is_zero()
+      }
+    }
+
     if chance.is_zero() { continue }
     by_count.grow_to(count + 1, fraction.zero())
     by_count[count] = chance
