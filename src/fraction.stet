@@ -150,6 +150,23 @@ proof fn sums_agree(sum: Fraction, reduced: Fraction, term: Ratio, other: Ratio)
   claim sum.is_worth(term.plus(other))
 }
 
+// Nor does reducing a factor change what a product is worth.
+pub proof fn products_agree(product: Fraction, reduced: Fraction, factor: Ratio, other: Ratio) {
+  require reduced.is_worth(factor), product.is_worth(reduced.ratio().times(other))
+  claim product.is_worth(factor.times(other))
+
+  spec (top, bottom) = (product.numerator.value(), product.denominator.value())
+  spec (a, b) = (reduced.numerator.value(), reduced.denominator.value())
+  big.multiply_both_sides(factor.bottom, top * b * other.bottom, a * other.top * bottom)
+  big.multiply_both_sides(other.top * bottom, a * factor.bottom, factor.top * b)
+  cancel(b, top * factor.bottom * other.bottom, factor.top * other.top * bottom)
+}
+
+proof fn cancel(factor: Int, a: Int, b: Int) {
+  require factor > 0, factor * a == factor * b
+  claim a == b
+}
+
 // Fractions that share a denominator, so that arithmetic on them needs only whole numbers.
 pub data CommonTerms { numerators: List<Nat>, denominator: Nat }
 

@@ -2,6 +2,9 @@
 import ./fraction { Fraction }
 import ./mistake { Mistake }
 import ./optics { Optics, Reach, has_no_false_clicks }
+import ./paths { Route, detectors_among, is_reach_of, leads_to, passed_along, sends }
+
+part proofs/shares
 
 // The name of the part at which light enters.
 pub const input = "input"
@@ -30,10 +33,18 @@ pub spec fn rejoins(beams: [Beam]) -> Bool {
   }
 }
 
+// The layout has just the detectors that were described, in order, each with its share of the
+// light.
+pub spec fn Layout.is_built_from(self, parts: [Part]) -> Bool {
+  @reaches.size == detectors_among(parts).size
+    and every at, reach in @reaches { is_reach_of(parts, detectors_among(parts)[at], reach) }
+}
+
 // Parts may come in any order. `line` is where the layout begins.
 pub fn Layout.new(name: Str, line: Int, parts: [Part]) -> Layout {
   // A layout whose paths rejoin is refused, and no other is refused for that reason.
   claim (fails Rejoin) == rejoins(parts.flat_map(part => part.beams()))
+  claim if succeeds { result.name == name and result.is_built_from(parts) }
 
   refuse_rejoining(parts.flat_map(part => part.beams()))
 
@@ -44,13 +55,20 @@ pub fn Layout.new(name: Str, line: Int, parts: [Part]) -> Layout {
 
   arriving = follow_light(by_name)
   var reaches = List<Reach>()
-  for part in parts {
+  for at, part in parts {
+    invariant reaches.size == detectors_among(parts[..at]).size
+    invariant every index, reach in reaches {
+      is_reach_of(parts, detectors_among(parts[..at])[index], reach)
+    }
+
     share = arriving.get(part.name)
       else fail Mistake { line: part.line, message: "no path from the input leads to {part.name}" }
 
     if part.action is :detects(sensor) {
       caught = share.times(sensor.efficiency)
-      reaches.push(Reach { name: part.name, caught, false_clicks: sensor.false_clicks })
+      reach = Reach { name: part.name, caught, false_clicks: sensor.false_clicks }
+      proof is_caught(parts, part, sensor, share, reach)
+      reaches.push(reach)
     }
   }
 
@@ -100,9 +118,17 @@ fn refuse_rejoining(beams: [Beam]) {
   }
 }
 
+spec fn is_by_name(parts: Map<Text, Part>) -> Bool {
+  every name, part in parts { part.name == name }
+}
+
 fn index_parts(parts: [Part]) -> Map<Text, Part> {
+  claim if succeeds { result.values() == parts and is_by_name(result) }
+
   var by_name = Map<Text, Part>()
-  for part in parts {
+  for at, part in parts {
+    invariant by_name.values() == parts[..at] and is_by_name(by_name)
+
     if by_name.get(part.name) is some(earlier) {
       message = "{part.name} was already described on line {earlier.line}"
       fail Mistake { line: part.line, message }
@@ -124,17 +150,30 @@ fn index_parts(parts: [Part]) -> Map<Text, Part> {
 // Returns the share of the input that arrives at each part that a path leads to. This ends because
 // no beam enters the input, and no two enter the same part.
 fn follow_light(parts: Map<Text, Part>) -> Map<Text, Fraction> {
+  proved require is_by_name(parts)
+  claim if succeeds {
+    every name, share in result { arrives(parts.values(), name, share) }
+  }
+
   var arriving = Map<Text, Fraction>()
   var pending: List<(Text, Fraction)> = [(input, fraction.one())]
+  proof arrives_by(parts.values(), Route { beams: [] }, input, pending[0].1)
   while pending.pop() is some((name, share)) {
+    invariant every done, amount in arriving { arrives(parts.values(), done, amount) }
+    invariant every entry in pending { arrives(parts.values(), entry.0, entry.1) }
+
     part = parts.get(name) else panic("only described parts are pending")
     for beam in part.beams() {
+      invariant every entry in pending { arrives(parts.values(), entry.0, entry.1) }
+
       next = beam.to else continue
       if next == input or not parts.has(next) {
         fail Mistake { line: beam.line, message: "no splitter, filter or detector is named {next}" }
       }
 
-      pending.push((next, share.times(beam.share)))
+      passed = share.times(beam.share)
+      proof follows_beam(parts.values(), part, share, beam, next, passed)
+      pending.push((next, passed))
     }
 
     arriving[name] = share
