@@ -21,7 +21,7 @@ pub type Action = passes(List<Beam>) | detects(Sensor)
 pub data Part { name: Text, action: Action, line: Int }
 
 // Only `Layout.new` can make one, so every Layout has passed its checks.
-pub type Layout { pub readonly name: Text, reaches: List<Reach> }
+pub type Layout { pub readonly name: Text, pub readonly reaches: List<Reach> }
 
 // Two beams enter the part called `name`.
 pub data Rejoin { name: Text, first_line: Int, second_line: Int }
@@ -77,6 +77,7 @@ pub fn Layout.new(name: Str, line: Int, parts: [Part]) -> Layout {
 
 // The detectors are in the order in which they were described.
 pub fn Layout.optics(self) -> Optics {
+  claim result.is_made_of(@reaches)
   claim if @false_clicks_are_off() { has_no_false_clicks(result.detectors) }
 
   Optics(@reaches)
@@ -88,6 +89,12 @@ pub spec fn Layout.false_clicks_are_off(self) -> Bool {
 
 pub fn Layout.turn_off_false_clicks(edit self) {
   claim @false_clicks_are_off()
+
+  // Nothing else changes.
+  claim @name == old @name and @reaches.size == (old @reaches).size
+  claim every at, reach in @reaches {
+    reach == Reach { ..(old @reaches)[at], false_clicks: reach.false_clicks }
+  }
 
   for edit reach in @reaches { reach.false_clicks = fraction.zero() }
 }

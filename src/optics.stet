@@ -31,10 +31,15 @@ pub spec fn Reach.is_kept_by(self, detector: Detector, whole: Int) -> Bool {
     and detector.noisy.value() + detector.quiet.value() == @false_clicks.denominator.value()
 }
 
+// It has just these detectors, in order, with their names, their shares and their false clicks.
+pub spec fn Optics.is_made_of(self, reaches: [Reach]) -> Bool {
+  @detectors.size == reaches.size
+    and every at, reach in reaches { reach.is_kept_by(@detectors[at], @whole.value()) }
+}
+
 // The chances of being caught can't total more than one, and nor can a chance of a false click.
 pub fn Optics.new(reaches: [Reach]) -> Optics {
-  claim result.detectors.size == reaches.size
-  claim every at, reach in reaches { reach.is_kept_by(result.detectors[at], result.whole.value()) }
+  claim result.is_made_of(reaches)
 
   terms = fraction.in_common_terms(reaches.map(reach => reach.caught))
   var detectors = List<Detector>(), lost = terms.denominator
