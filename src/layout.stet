@@ -2,7 +2,10 @@
 import ./fraction { Fraction }
 import ./mistake { Mistake }
 import ./optics { Optics, Reach, has_no_false_clicks }
-import ./paths { Route, detectors_among, is_reach_of, leads_to, passed_along, sends }
+import ./paths {
+  Route, detectors_among, goes_astray, has_distinct_names, has_stray_beam, is_described,
+  is_reach_of, is_reached, is_well_formed, leads_to, makes_light, passed_along, sends,
+}
 
 part proofs/shares
 
@@ -44,6 +47,7 @@ pub spec fn Layout.is_built_from(self, parts: [Part]) -> Bool {
 pub fn Layout.new(name: Str, line: Int, parts: [Part]) -> Layout {
   // A layout whose paths rejoin is refused, and no other is refused for that reason.
   claim (fails Rejoin) == rejoins(parts.flat_map(part => part.beams()))
+  claim succeeds == (is_well_formed(parts) and not rejoins(parts.flat_map(part => part.beams())))
   claim if succeeds { result.name == name and result.is_built_from(parts) }
 
   refuse_rejoining(parts.flat_map(part => part.beams()))
@@ -54,8 +58,19 @@ pub fn Layout.new(name: Str, line: Int, parts: [Part]) -> Layout {
   }
 
   arriving = follow_light(by_name)
+  prove every part in parts { arriving.has(part.name) == is_reached(parts, part.name) } by {
+    if arriving.get(part.name) is some(share) {
+      arriving_is_reaching(parts, part.name, share)
+    } else {
+      prove every route: Route { not leads_to(parts, route.beams, part.name) } by {
+        no_path_is_missed(parts, arriving, route.beams, part.name)
+      }
+    }
+  }
+
   var reaches = List<Reach>()
   for at, part in parts {
+    invariant every done in parts[..at] { arriving.has(done.name) }
     invariant reaches.size == detectors_among(parts[..at]).size
     invariant every index, reach in reaches {
       is_reach_of(parts, detectors_among(parts[..at])[index], reach)
@@ -130,11 +145,14 @@ spec fn is_by_name(parts: Map<Text, Part>) -> Bool {
 }
 
 fn index_parts(parts: [Part]) -> Map<Text, Part> {
+  claim succeeds == (has_distinct_names(parts) and every part in parts { not makes_light(part) })
   claim if succeeds { result.values() == parts and is_by_name(result) }
 
   var by_name = Map<Text, Part>()
   for at, part in parts {
     invariant by_name.values() == parts[..at] and is_by_name(by_name)
+    invariant has_distinct_names(parts[..at])
+      and every done in parts[..at] { not makes_light(done) }
 
     if by_name.get(part.name) is some(earlier) {
       message = "{part.name} was already described on line {earlier.line}"
@@ -158,6 +176,17 @@ fn index_parts(parts: [Part]) -> Map<Text, Part> {
 // no beam enters the input, and no two enter the same part.
 fn follow_light(parts: Map<Text, Part>) -> Map<Text, Fraction> {
   proved require is_by_name(parts)
+  claim if fails {
+    any part in parts.values() { has_stray_beam(parts.values(), part) }
+  }
+
+  claim if succeeds { result.has(input) }
+  claim if succeeds {
+    every name, part in parts {
+      not result.has(name) or is_followed(parts.values(), part, result, [])
+    }
+  }
+
   claim if succeeds {
     every name, share in result { arrives(parts.values(), name, share) }
   }
@@ -166,11 +195,23 @@ fn follow_light(parts: Map<Text, Part>) -> Map<Text, Fraction> {
   var pending: List<(Text, Fraction)> = [(input, fraction.one())]
   proof arrives_by(parts.values(), Route { beams: [] }, input, pending[0].1)
   while pending.pop() is some((name, share)) {
+    invariant is_found(input, arriving, pending)
+    invariant every done, part in parts {
+      not arriving.has(done) or is_followed(parts.values(), part, arriving, pending)
+    }
+
     invariant every done, amount in arriving { arrives(parts.values(), done, amount) }
     invariant every entry in pending { arrives(parts.values(), entry.0, entry.1) }
 
     part = parts.get(name) else panic("only described parts are pending")
-    for beam in part.beams() {
+    spec waiting = pending
+    for at, beam in part.beams() {
+      invariant waiting.is_prefix_of(pending)
+      invariant every done in part.beams()[..at] {
+        not goes_astray(parts.values(), done)
+          and if done.to is some(to) { is_found(to, arriving, pending) }
+      }
+
       invariant every entry in pending { arrives(parts.values(), entry.0, entry.1) }
 
       next = beam.to else continue

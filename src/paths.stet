@@ -21,6 +21,42 @@ pub spec fn leads_to(parts: [Part], beams: [Beam], name: Str) -> Bool {
   }
 }
 
+pub spec fn is_reached(parts: [Part], name: Str) -> Bool {
+  any route: Route { leads_to(parts, route.beams, name) }
+}
+
+pub spec fn has_distinct_names(parts: [Part]) -> Bool {
+  every later in 0..parts.size {
+    every earlier in 0..later { parts[earlier].name != parts[later].name }
+  }
+}
+
+pub spec fn is_described(parts: [Part], name: Str) -> Bool {
+  any part in parts { part.name == name }
+}
+
+pub spec fn makes_light(part: Part) -> Bool {
+  :passes(beams) = part.action else return false
+  total = fraction.sum_of(beams.map(beam => beam.share))
+  total.top > total.bottom
+}
+
+// A beam has to end in a dump, or at a described part other than the input.
+pub spec fn goes_astray(parts: [Part], beam: Beam) -> Bool {
+  beam.to is some(name) and (name == input or not is_described(parts, name))
+}
+
+pub spec fn has_stray_beam(parts: [Part], part: Part) -> Bool {
+  part.action is :passes(beams) and any beam in beams { goes_astray(parts, beam) }
+}
+
+// All that's asked of a layout, besides that its paths don't rejoin.
+pub spec fn is_well_formed(parts: [Part]) -> Bool {
+  has_distinct_names(parts) and is_described(parts, input) and every part in parts {
+    is_reached(parts, part.name) and not makes_light(part) and not has_stray_beam(parts, part)
+  }
+}
+
 // The share of the light that's left after these beams.
 pub spec fn passed_along(beams: [Beam]) -> Ratio {
   last = beams.last() else return Ratio { top: 1, bottom: 1 }

@@ -54,3 +54,42 @@ proof fn is_caught(parts: [Part], part: Part, sensor: Sensor, share: Fraction, r
     )
   }
 }
+
+proof fn arriving_is_reaching(parts: [Part], name: Str, share: Fraction) {
+  require arrives(parts, name, share)
+  claim is_reached(parts, name)
+}
+
+spec fn is_found(name: Str, arriving: Map<Text, Fraction>, pending: [(Text, Fraction)]) -> Bool {
+  arriving.has(name) or any entry in pending { entry.0 == name }
+}
+
+// Each of the part's beams has been checked, and the part that it enters is done or pending.
+spec fn is_followed(
+  parts: [Part],
+  part: Part,
+  arriving: Map<Text, Fraction>,
+  pending: [(Text, Fraction)],
+) -> Bool {
+  every beam in part.beams() {
+    not goes_astray(parts, beam) and if beam.to is some(name) { is_found(name, arriving, pending) }
+  }
+}
+
+proof fn no_path_is_missed(parts: [Part], arriving: Map<Text, Fraction>, beams: [Beam], name: Str) {
+  require arriving.has(input)
+  require every part in parts {
+    not arriving.has(part.name) or is_followed(parts, part, arriving, [])
+  }
+
+  decreases beams.size
+  claim if leads_to(parts, beams, name) { arriving.has(name) }
+
+  if beams.size > 0 {
+    prove every part in parts {
+      if leads_to(parts, beams[..beams.size - 1], part.name) { arriving.has(part.name) }
+    } by {
+      no_path_is_missed(parts, arriving, beams[..beams.size - 1], part.name)
+    }
+  }
+}
