@@ -3,11 +3,11 @@ import ./fraction { Fraction }
 import ./mistake { Mistake }
 import ./optics { Optics, Reach, has_no_false_clicks }
 import ./paths {
-  Route, detectors_among, goes_astray, has_distinct_names, has_stray_beam, is_described,
-  is_reach_of, is_reached, is_well_formed, leads_to, makes_light, passed_along, sends,
+  Route, detectors_among, goes_astray, has_distinct_names, has_no_second_path, has_stray_beam,
+  is_described, is_reach_of, is_reached, is_well_formed, leads_to, makes_light, passed_along, sends,
 }
 
-part proofs/shares
+part proofs/shares, proofs/one_path
 
 // The name of the part at which light enters.
 pub const input = "input"
@@ -48,6 +48,7 @@ pub fn Layout.new(name: Str, line: Int, parts: [Part]) -> Layout {
   // A layout whose paths rejoin is refused, and no other is refused for that reason.
   claim (fails Rejoin) == rejoins(parts.flat_map(part => part.beams()))
   claim succeeds == (is_well_formed(parts) and not rejoins(parts.flat_map(part => part.beams())))
+  claim if succeeds { has_no_second_path(parts) }
   claim if succeeds { result.name == name and result.is_built_from(parts) }
 
   refuse_rejoining(parts.flat_map(part => part.beams()))
@@ -87,6 +88,7 @@ pub fn Layout.new(name: Str, line: Int, parts: [Part]) -> Layout {
     }
   }
 
+  proof trees_have_no_second_path(parts)
   Layout { name, reaches }
 }
 

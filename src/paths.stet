@@ -57,6 +57,19 @@ pub spec fn is_well_formed(parts: [Part]) -> Bool {
   }
 }
 
+// Light could interfere only if it had two ways to get somewhere.
+pub spec fn has_no_second_path(parts: [Part]) -> Bool {
+  every name: Text {
+    every first: Route {
+      every second: Route {
+        if leads_to(parts, first.beams, name) and leads_to(parts, second.beams, name) {
+          first.beams == second.beams
+        }
+      }
+    }
+  }
+}
+
 // The share of the light that's left after these beams.
 pub spec fn passed_along(beams: [Beam]) -> Ratio {
   last = beams.last() else return Ratio { top: 1, bottom: 1 }
