@@ -11,7 +11,7 @@ import big { Nat, power }
 import ./fraction { Fraction }
 import ./optics { Detector, Optics, has_no_false_clicks }
 import ./physics { has_first, in_flight, including, pulse_weight, settled, when_caught }
-import ./source { Source }
+import ./source { PhotonCount, Source }
 
 part proofs/total, proofs/exactness, proofs/few_photons
 
@@ -65,6 +65,24 @@ pub fn predict(source: Source, optics: Optics) -> Prediction {
   }
 
   Prediction { detector_count: optics.detectors.size, weights, whole }
+}
+
+// The same rule, from the chances that the instructor gave to the fraction that's printed.
+pub proof fn one_photon_never_fires_two(
+  chances: Map<PhotonCount, Fraction>,
+  optics: Optics,
+  pattern: Size,
+) {
+  require every photons, chance in chances { photons <= 1 or chance.is_zero() }
+  require has_no_false_clicks(optics.detectors)
+  require pattern < power(2, optics.detectors.size), click_count(pattern) >= 2
+  claim if Source(chances) returns source and predict(source, optics) returns prediction {
+    if prediction.chance(pattern) returns chance { chance.is_zero() }
+  }
+
+  if Source(chances) returns source {
+    source.emits_only_what_was_given(chances, click_count(pattern))
+  }
 }
 
 pub fn Prediction.chance(self, pattern: Size) -> Fraction {

@@ -6,7 +6,7 @@ import ./bench { Bench }
 import ./clicks { Prediction }
 import ./layout { Layout }
 import ./mistake { Mistake }
-import ./optics { Detector }
+import ./optics { Detector, has_no_false_clicks }
 import ./ranking
 import ./report
 import ./source { Source }
@@ -87,6 +87,13 @@ fn Command.file(self) -> cli.File {
 }
 
 fn run(options: Options) -> Text {
+  // --no-false-clicks holds for every prediction of every command, and nothing else turns them off.
+  claim before clicks.predict(_, optics) {
+    if options.no_false_clicks { has_no_false_clicks(optics.detectors) }
+  }
+
+  claim if not options.no_false_clicks { Layout.turn_off_false_clicks never called }
+
   var loaded = read_bench(options.command.file())
   if options.no_false_clicks {
     for edit layout in loaded.layouts { layout.turn_off_false_clicks() }

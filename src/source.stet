@@ -26,6 +26,22 @@ pub spec fn Source.has_chances(self, chances: Map<PhotonCount, Fraction>) -> Boo
   }
 }
 
+pub proof fn Source.emits_only_what_was_given(
+  self,
+  chances: Map<PhotonCount, Fraction>,
+  limit: Int,
+) {
+  require @has_chances(chances),
+    every photons, chance in chances { photons < limit or chance.is_zero() }
+  claim @emits_fewer_than(limit)
+
+  prove every photons in 0..@odds.size { photons < limit or @odds_of(photons) == 0 } by {
+    if chances.get(photons) is some(chance) {
+      prove chance.equals(@odds_of(photons), @whole.value())
+    }
+  }
+}
+
 pub data WrongTotal { total: Fraction }
 
 // Fails unless the chances total exactly one. A count that isn't given has no chance.
