@@ -54,12 +54,12 @@ fn count_table(prediction: Prediction) -> Text {
 // `scores` has the best first. Layouts that tie share a rank.
 pub fn ranks(scores: [Score], first: Str, second: Str) -> Text {
   require not scores.is_empty()
+  proved require ranking.is_best_first(scores)
 
   var rows: List<List<Text>> = [["Rank", "Layout", "Right guess", "Difference", "Exactly"]]
-  var rank = 1
-  for at, score in scores {
+  for at, rank in ranking.rank_numbers(scores) {
+    score = scores[at]
     difference = score.difference
-    if at > 0 and scores[at - 1].difference.exceeds(difference) { rank = at + 1 }
     guess = score.right_guess().rounded()
     rows.push(["{rank}", score.layout, guess, difference.rounded(), difference.exact()])
   }
