@@ -27,50 +27,93 @@ pub fn Ratio.written(self) -> Text {
 type Sixths = Int where 0 <= it <= 6
 type Count = Int where 0 <= it <= 4
 
-// A place in a full binary tree. Detectors and splitters have extra cases, to be drawn more often.
-type Kind = splitter | splitter_too | splitter_again | filter | detector | dump
-data Place { kind: Kind, first: Sixths, second: Sixths }
+// Splitters have extra cases, to be drawn more often.
+type Kind = two_way | two_way_too | three_way | four_way | filter | detector | dump
 
-// Place 1 is fed by the input, and place n feeds 2n and 2n + 1.
-pub data Tree { places: [Place; 16] }
+// Where one sixth of a part's light goes. Each case stands for a beam, or else for a loss.
+type Way = first | second | third | fourth | fifth
+
+// The file's lines are sorted by `order`.
+data Place { kind: Kind, ways: [Way; 6], efficiency: Sixths, false_clicks: Sixths, order: u8 }
+
+// The input feeds the first place, and each part's beams take the next places that are free.
+pub data Tree { places: [Place; 24] }
 
 // Each of these photon counts is equally likely, and they may repeat.
 pub data Lamp { counts: [Count; 5] }
 
-type Element =
-  | splitter(reflected: Sixths, transmitted: Sixths)
-  | filter(passed: Sixths)
-  | detector(efficiency: Sixths, false_clicks: Sixths)
-  | dump
+// `to` is a part's position in `Tree.parts`, or none for a dump.
+pub data Beam { share: Sixths, to: Size? }
+pub type Element = passes(List<Beam>) | detects(efficiency: Sixths, false_clicks: Sixths)
+pub data Part { element: Element, order: u8 }
 
-fn Tree.element(self, at: Int) -> Element {
-  Place { kind, first, second } = @places[at]
-  if kind is :dump { return :dump }
-  if kind is :detector or at >= 8 { return :detector(first, second) }
-  if kind is :filter { :filter(first) } else { :splitter(first, min(second, 6 - first)) }
+// Each detector doubles the number of patterns, so any more become dumps.
+const max_detectors = 8
+
+// The first part is the input, and every other is entered by one beam.
+pub fn Tree.parts(self) -> List<Part> {
+  var parts: List<Part> = [Part { element: :passes([]), order: @places[0].order }], used = 1
+  first = @grow(edit parts, edit used, 0)
+  parts[0].element = :passes([Beam { share: 6, to: first }])
+  parts
 }
 
-fn Tree.name(self, at: Int) -> Text {
-  if @element(at) is :dump { "dump" } else { "p{at}" }
+fn Tree.grow(self, edit parts: List<Part>, edit used: Int, depth: Int) -> Size? {
+  Place { kind, ways, efficiency, false_clicks, order } = try @places.get(used)
+  used += 1
+  if kind is :dump { return none }
+
+  at = parts.size
+  if kind is :detector or depth == 3 {
+    if parts.count(part => part.element is :detects(_, _)) == max_detectors { return none }
+    parts.push(Part { element: :detects(efficiency, false_clicks), order })
+    return at
+  }
+
+  beam_count = match kind {
+    :filter => 1
+    :three_way => 3
+    :four_way => 4
+    else => 2
+  }
+
+  parts.push(Part { element: :passes([]), order })
+  var beams = List<Beam>()
+  for beam in 0..beam_count {
+    share = ways.count(way => Int(way) % (beam_count + 1) == beam)
+    beams.push(Beam { share, to: @grow(edit parts, edit used, depth + 1) })
+  }
+
+  parts[at].element = :passes(beams)
+  at
 }
 
-// Each part is written after those that it feeds.
-fn Tree.lines(self, at: Int) -> Text {
-  (left, right) = (2 * at, 2 * at + 1)
-  match @element(at) {
-    :dump => ""
-    :detector(efficiency, noise) =>
-      "detector p{at}: efficiency {efficiency}/6, false clicks {noise}/6\n"
-    :filter(passed) => @lines(left) + "filter p{at}: {passed}/6 -> {@name(left)}\n"
-    :splitter(a, b) => {
-      @lines(left)
-        + @lines(right)
-        + "splitter p{at}: {a}/6 -> {@name(left)}, {b}/6 -> {@name(right)}\n"
+fn target(beam: Beam) -> Text {
+  if beam.to is some(at) { "p{at}" } else { "dump" }
+}
+
+fn line_of(at: Size, part: Part) -> Text {
+  match part.element {
+    :detects(efficiency, noise) =>
+      "detector p{at}: efficiency {efficiency}/6, false clicks {noise}/6"
+    :passes(beams) if at == 0 => "input -> {target(beams[0])}"
+    :passes(beams) => {
+      kind = if beams.size == 1 { "filter" } else { "splitter" }
+      "{kind} p{at}: {beams.map(beam => "{beam.share}/6 -> {target(beam)}").join(", ")}"
     }
   }
 }
 
-pub fn Tree.written(self, name: Str) -> Text { "layout {name}\n{@lines(1)}input -> {@name(1)}\n" }
+// The positions of the parts, in the order of their lines.
+pub fn file_order(parts: [Part]) -> List<Size> {
+  List<Size>.filled_by(parts.size, at => at).sorted_by(at => parts[at].order)
+}
+
+pub fn written(name: Str, parts: [Part]) -> Text {
+  "layout {name}\n{file_order(parts).map(at => "{line_of(at, parts[at])}\n").join("")}"
+}
+
+pub fn Tree.written(self, name: Str) -> Text { written(name, @parts()) }
 
 pub fn Lamp.written(self, name: Str) -> Text {
   chances = [0, 1, 2, 3, 4].map(n => "P({n}) = {@counts.count(count => count == n)}/5")
@@ -85,18 +128,20 @@ fn add_chance(edit chances: Chances, fired: [Text], chance: Ratio) {
   total = total.plus(chance)
 }
 
-// The chance that the photons go to the first beam, the second and nowhere in each possible way.
-fn deal(photons: Int, first: Sixths, second: Sixths) -> Map<(Int, Int), Ratio> {
-  if photons == 0 { return Map.of_pairs([((0, 0), ratio(1, 1))]) }
+// The chance of each way that the photons can go: how many take each share. The rest are lost.
+fn deal(photons: Int, shares: [Sixths]) -> Map<List<Int>, Ratio> {
+  var dealt = Map<List<Int>, Ratio>()
+  if photons == 0 {
+    dealt[List.filled(shares.size, 0)] = ratio(1, 1)
+    return dealt
+  }
 
-  var dealt = Map<(Int, Int), Ratio>()
-  for (a, b), chance in deal(photons - 1, first, second) {
-    for (counts, sixths) in [
-      ((a + 1, b), first),
-      ((a, b + 1), second),
-      ((a, b), 6 - first - second),
-    ] {
-      edit total = dealt.get_or_insert(counts, ratio(0, 1))
+  for counts, chance in deal(photons - 1, shares) {
+    for way in 0..=shares.size {
+      var next = copy counts
+      if way < shares.size { next[way] += 1 }
+      sixths = if way < shares.size { shares[way] } else { 6 - shares.sum() }
+      edit total = dealt.get_or_insert(next, ratio(0, 1))
       total = total.plus(chance.times(ratio(sixths, 6)))
     }
   }
@@ -104,40 +149,56 @@ fn deal(photons: Int, first: Sixths, second: Sixths) -> Map<(Int, Int), Ratio> {
   dealt
 }
 
-fn Tree.outcomes(self, at: Int, photons: Int) -> Chances {
-  var chances = Chances()
-  match @element(at) {
-    :dump => add_chance(edit chances, [], ratio(1, 1))
-    :detector(efficiency, noise) => for (seen, _), chance in deal(photons, efficiency, 0) {
-      clicks = if seen > 0 { 6 } else { noise }
-      add_chance(edit chances, ["p{at}"], chance.times(ratio(clicks, 6)))
-      add_chance(edit chances, [], chance.times(ratio(6 - clicks, 6)))
-    }
-    :filter(passed) => for (through, _), chance in deal(photons, passed, 0) {
-      for fired, then in @outcomes(2 * at, through) {
-        add_chance(edit chances, fired, chance.times(then))
+// Item n is what happens beyond a beam that carries n photons.
+fn outcomes(parts: [Part], to: Size?) -> List<Chances> {
+  var by_photons = List.filled(5, Chances())
+  at = to else return List.filled(5, silence(ratio(1, 1)))
+  match parts[at].element {
+    :detects(efficiency, noise) => for photons, edit chances in by_photons {
+      for seen, chance in deal(photons, [efficiency]) {
+        clicks = if seen[0] > 0 { 6 } else { noise }
+        add_chance(edit chances, ["p{at}"], chance.times(ratio(clicks, 6)))
+        add_chance(edit chances, [], chance.times(ratio(6 - clicks, 6)))
       }
     }
-    :splitter(reflected, transmitted) => for (a, b), chance in deal(
-      photons, reflected, transmitted,
-    ) {
-      on_right = @outcomes(2 * at + 1, b)
-      for left, left_chance in @outcomes(2 * at, a) {
-        for right, right_chance in on_right {
-          add_chance(edit chances, left + right, chance.times(left_chance).times(right_chance))
+    :passes(beams) => {
+      beyond = beams.map(beam => outcomes(parts, beam.to))
+      for photons, edit chances in by_photons {
+        for counts, chance in deal(photons, beams.map(beam => beam.share)) {
+          var joint = silence(chance)
+          for way, count in counts { joint = side_by_side(joint, beyond[way][count]) }
+          for fired, then in joint { add_chance(edit chances, fired, then) }
         }
       }
     }
   }
 
-  chances
+  by_photons
 }
 
+fn silence(chance: Ratio) -> Chances { Map.of_pairs([([], chance)]) }
+
+// Once the photons are dealt, two branches do as they do independently.
+fn side_by_side(left: Chances, right: Chances) -> Chances {
+  var both = Chances()
+  for on_left, left_chance in left {
+    for on_right, right_chance in right {
+      add_chance(edit both, on_left + on_right, left_chance.times(right_chance))
+    }
+  }
+
+  both
+}
+
+// Each set of detectors is in the order of their lines.
 pub fn Tree.patterns(self, lamp: Lamp) -> Chances {
+  parts = @parts()
+  names = file_order(parts).map(at => "p{at}")
+  by_photons = outcomes(parts, 0)
   var chances = Chances()
   for photons in lamp.counts {
-    for fired, chance in @outcomes(1, photons) {
-      add_chance(edit chances, fired, chance.times(ratio(1, 5)))
+    for fired, chance in by_photons[photons] {
+      add_chance(edit chances, names.filter(name => fired.has(name)), chance.times(ratio(1, 5)))
     }
   }
 
