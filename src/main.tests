@@ -55,6 +55,24 @@ test "without a choice, every source is tried on every layout" with scenarios {
   ]
 }
 
+test "each section of a long report is what asking for it alone prints" with scenarios {
+  command = each("patterns lab", "coincidences lab")
+  (option, layouts, sources) = each(
+    ("", "direct split", "single pairs"),
+    ("-l split", "split", "single pairs"),
+    ("-s pairs", "direct split", "pairs"),
+  )
+
+  var alone = List<Text>()
+  for layout in layouts.words() {
+    for source in sources.words() {
+      alone.push(run_on(lab, "{command} -l {layout} -s {source}").stdout)
+    }
+  }
+
+  expect run_on(lab, "{command} {option}") == CommandResult { stdout: alone.join("\n") }
+}
+
 test "a layout whose paths rejoin prints no numbers" with scenarios {
   rejoined = lab.replace("-> B", "-> mirror") + "\nfilter mirror: 1 -> A"
   message = "lab:13: paths rejoin at A, which a beam on line 10 also enters. "
@@ -92,6 +110,25 @@ fn exact_column(rows: [List<Text>]) -> Map<Text, Text> {
   Map.of(rows, row => (row[0], row[row.size - 1]))
 }
 
+// Whether a cell shows this number, to within half of its sixth significant digit.
+fn is_rounded(cell: Str, number: F64) -> Bool {
+  shown = cell.to_float() else return false
+  if number == 0.0 { return shown == 0.0 }
+
+  // The extra is for a number that lies halfway, which a float can't hold exactly.
+  (shown - number).abs() <= 0.500001 * 10.0.pow(number.log10().floor() - 5.0)
+}
+
+// Whether each row's last two cells, the rounded chance and the exact one, agree.
+fn rounds_each_chance(rows: [List<Text>]) -> Bool {
+  rows.all(row => {
+    (top, bottom) = row[row.size - 1].cut('/')
+    is_rounded(row[row.size - 2], float_of(top) / float_of(bottom else "1"))
+  })
+}
+
+fn float_of(digits: Str) -> F64 { digits.to_float() else panic("not a number: {digits}") }
+
 test "patterns agrees with dealing out the photons" (tree: Tree, lamp: Lamp) with scenarios {
   var expected = Map<Text, Text>.of_pairs([("(total)", "1")])
   for fired, chance in tree.patterns(lamp) {
@@ -101,6 +138,7 @@ test "patterns agrees with dealing out the photons" (tree: Tree, lamp: Lamp) wit
   rows = rows_of(run_on(lamp.written("lamp") + tree.written("tree"), "patterns lab").stdout, 1)
   expect rows.size == expected.size
   expect exact_column(rows) == expected
+  expect rounds_each_chance(rows)
 }
 
 test "coincidences prints groups of detectors and numbers of clicks" with scenarios {
@@ -132,6 +170,7 @@ test "coincidences agrees with dealing out the photons" (tree: Tree, lamp: Lamp)
   output = run_on(lamp.written("lamp") + tree.written("tree"), "coincidences lab").stdout
   expect exact_column(rows_of(output, 1)) == groups
   expect exact_column(rows_of(output, 2)) == counts
+  expect rounds_each_chance(rows_of(output, 1) + rows_of(output, 2))
 
   for row in rows_of(output, 1) {
     group = row[0].split_text(" + ").map(name => "{name}")
@@ -194,15 +233,25 @@ test "rank agrees with dealing out the photons" (trees: [Tree; 3], a: Lamp, b: L
     differences.push(tree.difference(a, b))
   }
 
-  var expected = List<(Int, Text, Text)>()
-  for at, difference in differences {
-    rank = 1 + differences.count(other => other.is_above(difference))
-    expected.push((rank, "{at}", difference.written()))
+  ranks = differences.map(own => 1 + differences.count(other => other.is_above(own)))
+  order = [0, 1, 2].sorted_by(at => ranks[at])
+  output = run_on(file, "rank lab a b").stdout
+  expect rows_of(output, 1).map(row => "{row[0]} {row[1]} {row[4]}")
+    == order.map(at => "{ranks[at]} {at} {differences[at].written()}")
+
+  for place, row in rows_of(output, 1) {
+    at = order[place]
+    expect is_rounded(row[2], trees[at].right_guess(a, b).to_float())
+    expect is_rounded(row[3], differences[at].to_float())
   }
 
-  rows = rows_of(run_on(file, "rank lab a b").stdout, 1)
-  expect rows.map(row => "{row[0]} {row[1]} {row[4]}")
-    == expected.sorted().map(((rank, name, difference)) => "{rank} {name} {difference}")
+  winners = order.filter(at => ranks[at] == 1).map(at => "{at}")
+  expect output.lines()[0]
+    == if differences.all(difference => difference.top == 0) {
+      "No layout tells a from b"
+    } else {
+      "Best at telling a from b: {winners.join(", ")}{if winners.size > 1 { " (a tie)" } else { "" }}"
+    }
 }
 
 test "--no-false-clicks is the same as a file without any" with scenarios {

@@ -228,6 +228,19 @@ pub fn Tree.difference(self, first: Lamp, second: Lamp) -> Ratio {
   total
 }
 
+// Toss a coin to choose the source, see one pattern, and name the source that gives it more often.
+pub fn Tree.right_guess(self, first: Lamp, second: Lamp) -> Ratio {
+  others = @patterns(second)
+  var total = ratio(0, 1)
+  for fired, chance in @patterns(first) {
+    other = others.get(fired) else panic("both list every pattern")
+    likelier = if chance.is_above(other) { chance } else { other }
+    total = total.plus(likelier.times(ratio(1, 2)))
+  }
+
+  total
+}
+
 fn Ratio.minus(self, other: Ratio) -> Ratio {
   @plus(Ratio { top: -other.top, bottom: other.bottom })
 }
