@@ -113,6 +113,26 @@ pub fn written(name: Str, parts: [Part]) -> Text {
   "layout {name}\n{file_order(parts).map(at => "{line_of(at, parts[at])}\n").join("")}"
 }
 
+// Each beam, as the position of its part and its position among that part's beams.
+pub fn all_beams(parts: [Part]) -> List<(Size, Size)> {
+  var found = List<(Size, Size)>()
+  for at, part in parts {
+    if part.element is :passes(beams) {
+      for way in 0..beams.size { found.push((at, way)) }
+    }
+  }
+
+  found
+}
+
+pub fn Part.beams(self) -> [Beam] {
+  if @element is :passes(beams) { beams } else { [] }
+}
+
+pub fn Part.redirect(edit self, way: Size, to: Size) {
+  if edit @element is :passes(beams) { beams[way].to = to }
+}
+
 pub fn Tree.written(self, name: Str) -> Text { written(name, @parts()) }
 
 pub fn Lamp.written(self, name: Str) -> Text {
