@@ -19,6 +19,24 @@ test "each way to write a number is read exactly" {
   expect exactly("0.100000000000000000001") == "100000000000000000001/1000000000000000000000"
 }
 
+type Places = Int where 0 <= it <= 9
+type Exponent = Int where -6 <= it <= 6
+
+test "a decimal is read exactly, with any exponent or percent sign" (
+  digits: u32,
+  places: Places,
+  exponent: Exponent,
+) {
+  scale = 10.pow(places)
+  decimals = if places == 0 { "" } else { ".{(Int(digits) % scale).zero_pad(places)}" }
+  plain = "{Int(digits) / scale}{decimals}"
+  (up, down) = (10.pow(max(exponent, 0)), 10.pow(max(-exponent, 0)))
+  expect parse(plain) == ratio(digits, scale)
+  expect parse("{plain}%") == ratio(digits, scale * 100)
+  expect parse("{plain}e{exponent}") == ratio(Int(digits) * up, scale * down)
+  expect parse("{plain}e{exponent}%") == ratio(Int(digits) * up, scale * down * 100)
+}
+
 test "anything else isn't a number" {
   text = each("", ".", "%", "-1", "+1", "1/0", "1/", "/2", "1/2/3", "0.5/2", "1.2.3", "1e", "e3")
   expect parse(text) is none
@@ -26,6 +44,12 @@ test "anything else isn't a number" {
 
 test "an exponent too large to work with isn't a number" {
   expect parse(each("1e-99999999999", "1e99999999999999999999")) is none
+}
+
+test "an exponent has to fit in 16 bits" {
+  expect exactly("1e-32768") == "1/1{"0".repeat(32768)}"
+  expect exactly("1e32767") == "1{"0".repeat(32767)}"
+  expect parse(each("1e-32769", "1e32768")) is none
 }
 
 test "what's written exactly reads back the same" (numerator: u32, denominator: Denominator) {

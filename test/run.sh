@@ -56,3 +56,8 @@ grep -qF 'paths rejoin at p7' err
 expect_exit 2 patterns missing
 expect_exit 2 rank wide single
 expect_exit 0 --help
+
+# A full disk mustn't pass for a finished table.
+code=0
+"$PROGRAM" rank wide single sixteen > /dev/full 2> err || code=$?
+[ "$code" = 3 ] || { echo "lost output: exited with $code, not 3: $(cat err)"; exit 1; }
