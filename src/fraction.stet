@@ -134,6 +134,7 @@ pub fn total(fractions: [Fraction]) -> Fraction {
 
   var sum = zero()
   for at, fraction in fractions {
+    // The running sum is reduced at each step, and is still worth the unreduced one.
     invariant sum.is_worth(sum_of(fractions[..at]))
 
     next = sum.plus(fraction)
@@ -155,16 +156,10 @@ pub proof fn products_agree(product: Fraction, reduced: Fraction, factor: Ratio,
   require reduced.is_worth(factor), product.is_worth(reduced.ratio().times(other))
   claim product.is_worth(factor.times(other))
 
+  // Bring in the factor's own denominator, and then the reduced one, `b`, cancels.
   spec (top, bottom) = (product.numerator.value(), product.denominator.value())
   spec (a, b) = (reduced.numerator.value(), reduced.denominator.value())
   big.multiply_both_sides(factor.bottom, top * b * other.bottom, a * other.top * bottom)
-  big.multiply_both_sides(other.top * bottom, a * factor.bottom, factor.top * b)
-  cancel(b, top * factor.bottom * other.bottom, factor.top * other.top * bottom)
-}
-
-proof fn cancel(factor: Int, a: Int, b: Int) {
-  require factor > 0, factor * a == factor * b
-  claim a == b
 }
 
 // Fractions that share a denominator, so that arithmetic on them needs only whole numbers.

@@ -118,11 +118,9 @@ pub fn rank_numbers(scores: [Score]) -> List<Int> {
     prove every index in 0..scores.size {
       scores[index].difference.is_above(score.difference) == (index < rank - 1)
     } by {
-      fraction.order_is_consistent(score.difference, score.difference, score.difference)
       if at > 0 {
         spec (other, previous) = (scores[index].difference, scores[at - 1].difference)
         fraction.order_is_consistent(previous, other, score.difference)
-        fraction.order_is_consistent(other, previous, score.difference)
         fraction.order_is_consistent(other, score.difference, previous)
       }
     }

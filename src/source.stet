@@ -34,12 +34,6 @@ pub proof fn Source.emits_only_what_was_given(
   require @has_chances(chances),
     every photons, chance in chances { photons < limit or chance.is_zero() }
   claim @emits_fewer_than(limit)
-
-  prove every photons in 0..@odds.size { photons < limit or @odds_of(photons) == 0 } by {
-    if chances.get(photons) is some(chance) {
-      prove chance.equals(@odds_of(photons), @whole.value())
-    }
-  }
 }
 
 pub data WrongTotal { total: Fraction }

@@ -6,10 +6,7 @@ proof fn gcd_scales(factor: Int, a: Int, b: Int) {
   decreases b
   claim gcd(factor * a, factor * b) == factor * gcd(a, b)
 
-  if b > 0 {
-    division_is_unique(factor * a, factor * b, a / b, factor * (a % b))
-    gcd_scales(factor, b, a % b)
-  }
+  if b > 0 { gcd_scales(factor, b, a % b) }
 }
 
 // No number but one divides both the numerator and the denominator.

@@ -48,13 +48,8 @@ proof fn one_beam_enters(parts: [Part], i: Int, a: Beam, j: Int, b: Beam) {
   require a.to is not none, a.to == b.to, not rejoins(parts.flat_map(part => part.beams()))
   claim i == j and a == b
 
-  spec x = position(parts, i, a)
-  spec y = position(parts, j, b)
   is_listed(parts, i, a)
   is_listed(parts, j, b)
-  if i < j { starts_rise(parts, i, j) }
-  if j < i { starts_rise(parts, j, i) }
-  prove x == y
 }
 
 // Where a part's beams begin in the list of all beams.
@@ -75,13 +70,5 @@ proof fn is_listed(parts: [Part], at: Int, beam: Beam) {
   claim start(parts, at) <= position(parts, at, beam) < start(parts, at + 1) <= all.size
   claim all[position(parts, at, beam)] == beam
 
-  flat_map_join(parts[..at], [parts[at]], part => part.beams())
   flat_map_join(parts[..at + 1], parts[at + 1..], part => part.beams())
-}
-
-proof fn starts_rise(parts: [Part], i: Int, j: Int) {
-  require 0 <= i < j <= parts.size
-  claim start(parts, i + 1) <= start(parts, j)
-
-  flat_map_join(parts[..i + 1], parts[i + 1..j], part => part.beams())
 }

@@ -31,7 +31,6 @@ proof fn follows_beam(
     if carries(parts, route, part.name, share) { arrives(parts, name, passed) }
   } by {
     spec longer = route.beams + [beam]
-    prove longer[..longer.size - 1] == route.beams
     fraction.products_agree(passed, share, passed_along(route.beams), beam.share.ratio())
     arrives_by(parts, Route { beams: longer }, name, passed)
   }
