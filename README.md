@@ -70,20 +70,55 @@ several seconds and about 700 MB.
 
 ## What's proved and what's tested
 
-Proved for every source and every way of sharing the light among detectors, whenever the calculation
-finishes:
-- All click patterns, including silence, total exactly one, and none is negative.
-- With false clicks off, one photon never fires two detectors, nor two photons three, and so on.
+**Proved,** for every source and layout, whenever the calculation finishes. The proofs begin where the
+file has been read into parts and numbers, and end at the numbers that go into the tables.
+
+Sources and layouts:
+- A source is accepted exactly when its chances total one. It then emits each number of photons with
+  the chance that was given, and never a number that wasn't listed.
+- A layout is refused for rejoining exactly when two of its beams enter the same part. In one that's
+  accepted, light has just one path to each part.
+- Any other layout is accepted exactly when it has an input, its parts have different names and are
+  all on a path from the input, each beam goes to a dump or to a part other than the input, and no
+  part's shares total more than one.
+- The calculation uses just the detectors that were described, in order, with their names and false
+  clicks. Each catches the product of the shares on its path, times its efficiency (src/paths.stet).
+
+Clicks:
 - Each pattern's chance is what following the photons one at a time gives (src/physics.stet).
+- All click patterns, including silence, total exactly one, and none is negative.
+- With false clicks off, a source that's described as giving one photon at most never fires two
+  detectors. Nor do two photons fire three, and so on.
+- With `--no-false-clicks`, they're off in every prediction of every command. Turning them off changes
+  nothing else about a layout.
 - The chance of a coincidence, or of a number of clicks, is the sum of just the patterns that have it.
-- A layout is refused for rejoining exactly when two of its beams enter the same part.
-- The difference between two sets of patterns is as defined above. A ranking leaves out no layout, and
-  never lists a smaller difference above a larger one.
 
-Only tested: reading the file and the options, multiplying the shares along each path, the other
-refusals, scoring each layout with the right sources, and all that's done to print a table, including
-its labels, rounding, correlations, right guesses and rank numbers. Each command is compared, on
-generated benches, with a separate model that deals out the photons at every splitter.
+Ranking:
+- Each layout's score is the difference, as defined above, between the two sources' patterns on that
+  layout. A ranking leaves out no layout, and never lists a smaller difference above a larger one.
+- A layout's rank is one more than the number of layouts with a larger difference, and its right guess
+  is (1 + difference) / 2.
 
-Checked on every run: a source's chances total one, the detectors together catch no more light than
-enters, and reducing a fraction leaves no remainder.
+Fractions:
+- Sums, products and comparisons are exact.
+- Every fraction is in lowest terms, **provided that** the greatest common divisor from Stet's `big`
+  library is right, which is only tested. No chance's value, tie or source's total depends on that.
+
+**Only tested:**
+- Reading the file and the options. That includes what each written number is worth, that it's at most
+  one, and which layout a part belongs to.
+- The other refusals, and every refusal's wording, line and exit code.
+- Picking the sources and layouts that a command names.
+- All that's done to print a table: its labels, the order of its rows and of tied layouts, which number
+  goes in which cell, rounding, correlations and the line that names the best layout.
+- That the calculation finishes. An absurdly large bench runs out of memory.
+
+Each command is compared, on generated benches, with a separate model that deals out the photons at
+every splitter. Those benches have up to eight detectors, four photons and four beams to a splitter, and
+their lines are in any order. They're also spoiled with rejoining paths, stray beams and wrong lines,
+and each refusal's message and line is compared.
+
+**Checked on every run,** by stopping the program before it prints: the detectors together catch no more
+light than enters, a false click's chance is at most one, a source's chances still total one over their
+common denominator, and reducing a fraction leaves no remainder. That an accepted file never fails one
+of these is only tested.

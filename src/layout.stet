@@ -47,6 +47,8 @@ pub spec fn Layout.is_built_from(self, parts: [Part]) -> Bool {
 pub fn Layout.new(name: Str, line: Int, parts: [Part]) -> Layout {
   // A layout whose paths rejoin is refused, and no other is refused for that reason.
   claim (fails Rejoin) == rejoins(parts.flat_map(part => part.beams()))
+
+  // Every sound tree is accepted, light has one way to each part, and the shares are that way's.
   claim succeeds == (is_well_formed(parts) and not rejoins(parts.flat_map(part => part.beams())))
   claim if succeeds { has_no_second_path(parts) }
   claim if succeeds { result.name == name and result.is_built_from(parts) }
@@ -59,6 +61,8 @@ pub fn Layout.new(name: Str, line: Int, parts: [Part]) -> Layout {
   }
 
   arriving = follow_light(by_name)
+
+  // The walk found just the parts that a path leads to.
   prove every part in parts { arriving.has(part.name) == is_reached(parts, part.name) } by {
     if arriving.get(part.name) is some(share) {
       arriving_is_reaching(parts, part.name, share)
