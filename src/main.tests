@@ -80,6 +80,11 @@ test "a layout whose paths rejoin prints no numbers" with scenarios {
   expect run_on(rejoined, "patterns lab") == refuses(1, message)
 }
 
+test "a # in a detector's name is refused, and doesn't hide its efficiency" with scenarios {
+  message = "lab:10: expected a name made of letters, digits, _, - and ., but found `APD#2`"
+  expect run_on(lab.replace("B", "APD#2"), "patterns lab") == refuses(1, message)
+}
+
 test "an unknown name is refused with the names that there are" with scenarios {
   (option, message) = each(
     ("-s laser", "lab: there's no source laser. The file has single, pairs"),
