@@ -67,3 +67,44 @@ test "a damaged file is read or refused, and never crashes" (position: u16, byte
 
   for layout in bench.layouts { _ = layout.optics() }
 }
+
+// Every ASCII character that can be seen, which includes all that the format gives a meaning to.
+fn each_mark() -> Char { Char(u8(each(33..127))) }
+
+// A line of every kind. The names are in capitals, so that a test can replace them.
+const every_kind = """
+  source LAMP: P(0) = 1/4, P(1) = 0.75
+  layout BENCH
+  input -> HALF
+  splitter HALF: 1/3 -> dump, 0.5 -> GRAY
+  filter GRAY: 1e-1 -> EYE
+  detector EYE: efficiency 60%, false clicks 1e-3
+  """
+
+test "a name is kept whole and changes no number, or else is refused where it first appears" {
+  (plain, first_line) = each(("LAMP", 1), ("BENCH", 2), ("HALF", 3), ("GRAY", 4), ("EYE", 5))
+  mark = each_mark()
+  name = each("{plain}{mark}2", "{plain}{mark}")
+  renamed = every_kind.replace(plain, name)
+  if mark is not 'a'..='z' | 'A'..='Z' | '0'..='9' | '_' | '-' | '.' {
+    expect parse(renamed) fails Mistake { line: first_line, .. }
+    return
+  }
+
+  bench = parse(renamed)
+  [layout] = bench.layouts else panic("there's one layout")
+  [reach] = layout.reaches else panic("there's one detector")
+  expect "{bench.sources.keys().join(" ")} {layout.name} {reach.name}"
+    == "LAMP BENCH EYE".replace(plain, name)
+  expect bench.sources.values() == [source_of("1/4 3/4")]
+  expect "{reach.caught.exact()} {reach.false_clicks.exact()}" == "3/100 1/1000"
+}
+
+test "no character in a word makes the rest of its line go unread" {
+  line = each(every_kind.lines())
+  mark = each_mark()
+  for at in 1..=line.size {
+    if line[at - 1] == ' ' { continue }
+    expect statement.parse("{line[..at]}{mark}{line[at..]} ?", 7) fails Mistake { line: 7, .. }
+  }
+}
