@@ -63,7 +63,8 @@ command line or an unreadable file, and 3 if output was lost.
       detector B                                        # perfect, unless you say otherwise
 
 A file may have any number of sources and layouts. Two beams may not enter the same part, since they
-could interfere, and the calculation leaves that out.
+could interfere, and the calculation leaves that out. A comment begins at a `#` that starts a line or
+follows a space or a tab.
 
 No size is refused, but each detector doubles the work. Sixteen take under a second, and twenty take
 several seconds and about 700 MB.

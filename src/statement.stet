@@ -11,7 +11,7 @@ const dump = "dump"
 
 // Returns none for a blank line or a comment.
 pub fn parse(text: Str, line: Int) -> Statement? {
-  content = text.cut('#').0.trim()
+  content = without_comment(text).trim()
   if content.is_empty() { return none }
 
   (before_arrow, after_arrow) = content.cut_text("->")
@@ -30,6 +30,16 @@ pub fn parse(text: Str, line: Int) -> Statement? {
     ["detector", name] => named_part(name, parse_detector(items, line), line)
     else => fail expected(form_of(head), content, line)
   }
+}
+
+// Only a # that begins a word begins a comment. One inside a word, as in APD#2, is left in the line
+// to be refused, since the line would often make sense without what follows it.
+fn without_comment(text: Str) -> Str {
+  for at, byte in text.bytes {
+    if byte == '#' and (at == 0 or text[at - 1].is_space()) { return text[..at] }
+  }
+
+  text
 }
 
 // How a line that begins like this one should be written.

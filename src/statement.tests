@@ -18,6 +18,13 @@ fn complaint(text: Str) -> Text {
 
 test "blank lines and comments say nothing" { expect parse(each("", " \t", " # a: b"), 1) is none }
 
+test "a comment begins at a # that starts a line or follows a space or a tab" {
+  comment = each("#", "#2", "## APD#2, efficiency 10%", "# 45° #")
+  expect parse(comment, 1) is none
+  expect action_of("detector A: efficiency 60%{each(" ", "\t")}{comment}") == sensor("0.6", "0")
+  expect complaint("detector A: efficiency 60%#dim").ends_with("but found `60%#dim`")
+}
+
 test "a source's counts may have gaps, and come in any order" {
   expect parse("source pairs: P(2) = 25%, P(0)=3/4  # dim", 1)
     == :source("pairs", source_of("3/4 0 1/4"))
