@@ -12,7 +12,7 @@ data Draft { name: Text, line: Int, parts: List<Part> }
 
 // Fails with a Mistake if anything is wrong, even in a layout that the command won't use.
 pub fn parse(text: Str) -> Bench {
-  var sources = Map<Text, Source>(), drafts = List<Draft>()
+  var sources = Map<Text, Source>(), drafts = List<Draft>(), layout_names = Set<Text>()
   for index, content in text.trim_prefix("\u{feff}").lines() {
     line = index + 1
     said = statement.parse(content, line) else continue
@@ -25,7 +25,7 @@ pub fn parse(text: Str) -> Bench {
         sources[name] = source
       }
       :layout(name) => {
-        if drafts.any(draft => draft.name == name) {
+        if not layout_names.add(name) {
           fail Mistake { line, message: "there's already a layout {name}" }
         }
 
