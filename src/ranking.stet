@@ -139,46 +139,59 @@ proof fn counts_those_above(scores: [Score], difference: Fraction, end: Int) {
   claim scores.count(other => other.difference.is_above(difference)) == end
 }
 
-// Layouts that tie keep their order. This isn't `sort_with`, whose order is only proved for a
-// comparison that can't run out of room, as multiplying big numbers could.
+// A merge sort, in which layouts that tie keep their order. This isn't `sort_with`, whose order is
+// only proved for a comparison that can't run out of room, as multiplying big numbers could.
 fn best_first(scores: [Score]) -> List<Score> {
+  decreases scores.size
   claim is_permutation(result, scores) and is_best_first(result)
 
-  var sorted = List<Score>()
-  for score in scores {
-    at = place_for(score.difference, sorted)
-    sorted.insert(at, score)
+  if scores.size < 2 { return copy scores }
+
+  half = scores.size / 2
+  merged(best_first(scores[..half]), best_first(scores[half..]))
+}
+
+// In a tie, the score from `left` goes first.
+fn merged(left: [Score], right: [Score]) -> List<Score> {
+  proved require is_best_first(left), is_best_first(right)
+  claim is_permutation(result, left + right) and is_best_first(result)
+
+  var sorted = List<Score>(), from_left = 0, from_right = 0
+  while from_left < left.size or from_right < right.size {
+    invariant 0 <= from_left <= left.size and 0 <= from_right <= right.size
+    invariant is_permutation(sorted, left[..from_left] + right[..from_right])
+    invariant is_best_first(sorted)
+    invariant every done in sorted { is_unbeaten(done, left, from_left) }
+    invariant every done in sorted { is_unbeaten(done, right, from_right) }
+
+    if from_right == right.size
+        or (from_left < left.size
+          and not right[from_right].difference.exceeds(left[from_left].difference)) {
+      proof is_unbeaten_by_the_rest(left[from_left], right, from_right)
+      sorted.push(left[from_left])
+      from_left += 1
+    } else {
+      proof is_unbeaten_by_the_rest(right[from_right], left, from_left)
+      sorted.push(right[from_right])
+      from_right += 1
+    }
   }
 
   sorted
 }
 
-// The position of the first score that `difference` beats, found by halving.
-fn place_for(difference: Fraction, sorted: [Score]) -> Size {
-  proved require is_best_first(sorted)
-  claim result <= sorted.size
-  claim every at, score in sorted { difference.is_above(score.difference) == (at >= result) }
-  claim every at, score in sorted { at < result or not score.difference.is_above(difference) }
+// No score from position `start` on is better than this one.
+spec fn is_unbeaten(score: Score, others: [Score], start: Size) -> Bool {
+  every at in start..others.size { not others[at].difference.is_above(score.difference) }
+}
 
-  var low = 0, high = sorted.size
-  while low < high {
-    invariant every at in high..sorted.size { difference.is_above(sorted[at].difference) }
+// A score that beats or ties the next in a sorted list isn't beaten by any after it.
+proof fn is_unbeaten_by_the_rest(score: Score, sorted: [Score], next: Size) {
+  require is_best_first(sorted)
+  require next >= sorted.size or not sorted[next].difference.is_above(score.difference)
+  claim is_unbeaten(score, sorted, next)
 
-    middle = (low + high) / 2
-    if difference.exceeds(sorted[middle].difference) {
-      prove every at in middle..sorted.size { difference.is_above(sorted[at].difference) } by {
-        fraction.order_is_consistent(difference, sorted[at].difference, sorted[middle].difference)
-      }
-
-      high = middle
-    } else {
-      prove every at in 0..=middle { not difference.is_above(sorted[at].difference) } by {
-        fraction.order_is_consistent(difference, sorted[middle].difference, sorted[at].difference)
-      }
-
-      low = middle + 1
-    }
+  prove every at in next..sorted.size { not sorted[at].difference.is_above(score.difference) } by {
+    fraction.order_is_consistent(sorted[at].difference, sorted[next].difference, score.difference)
   }
-
-  low
 }
