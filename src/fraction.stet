@@ -89,7 +89,11 @@ pub fn one() -> Fraction {
   Fraction { numerator: Nat.from_u64(1), denominator: Nat.from_u64(1) }
 }
 
-pub fn Fraction.is_zero(self) -> Bool { @numerator.is_zero() }
+pub fn Fraction.is_zero(self) -> Bool {
+  claim result == @equals(0, 1)
+
+  @numerator.is_zero()
+}
 
 pub spec fn Fraction.is_above(self, other: Fraction) -> Bool {
   opaque

@@ -121,6 +121,9 @@ pub fn Layout.turn_off_false_clicks(edit self) {
 }
 
 fn Part.beams(self) -> [Beam] {
+  // The claims about rejoining use this too, so they wouldn't notice a beam that it repeated.
+  claim if @action is :passes(beams) { result == beams } else { result.is_empty() }
+
   match @action {
     :passes(beams) => beams
     :detects(_) => []
