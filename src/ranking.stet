@@ -190,8 +190,4 @@ proof fn is_unbeaten_by_the_rest(score: Score, sorted: [Score], next: Size) {
   require is_best_first(sorted)
   require next >= sorted.size or not sorted[next].difference.is_above(score.difference)
   claim is_unbeaten(score, sorted, next)
-
-  prove every at in next..sorted.size { not sorted[at].difference.is_above(score.difference) } by {
-    fraction.order_is_consistent(sorted[at].difference, sorted[next].difference, score.difference)
-  }
 }

@@ -48,6 +48,7 @@ proof fn one_beam_enters(parts: [Part], i: Int, a: Beam, j: Int, b: Beam) {
   require a.to is not none, a.to == b.to, not rejoins(parts.flat_map(part => part.beams()))
   claim i == j and a == b
 
+  // Both are in the list of all beams, where no two enter one part, so they're in the same place.
   is_listed(parts, i, a)
   is_listed(parts, j, b)
 }
@@ -69,6 +70,4 @@ proof fn is_listed(parts: [Part], at: Int, beam: Beam) {
   spec all = parts.flat_map(part => part.beams())
   claim start(parts, at) <= position(parts, at, beam) < start(parts, at + 1) <= all.size
   claim all[position(parts, at, beam)] == beam
-
-  flat_map_join(parts[..at + 1], parts[at + 1..], part => part.beams())
 }
