@@ -4,12 +4,20 @@
 - **What does it mean for two sources to appear different?** The spec names no measure. Layouts are
   ranked by the total variation distance between the two sources' click patterns, which is exact and
   says how well *one* pulse tells them apart. Over a long run of pulses another layout may do better.
+  To tell one photon from darkness, a 50% detector with 30% false clicks ranks above a 30% one with
+  none. Yet after ten pulses the first gives the right answer 88% of the time, and the second 99%.
 - **Does "fire together" rule out the other detectors?** Here it doesn't: a coincidence of A and B
   counts whatever C does, as a coincidence counter would. "A and B and no other" is a click pattern.
 - **Are a source's "odds" chances or relative weights?** Here they're chances, and a source whose
   chances don't total exactly one is refused, since rescaling them would hide a typing mistake.
 - **Is a false click "rate" per second?** Here it's the chance per pulse, since the spec has no time
   in it. For a rate in hertz, multiply by the length of the counting window.
+- **Should a bench that's too large be refused?** The spec says "a few photons" and gives no limit, so
+  here it isn't. `P(30000) = 1` takes half a minute and 1 GB, and ranking 24 detectors takes a minute
+  and 3 GB. `P(10000000) = 1` takes 1 GB even in a source that isn't asked for.
+- **Should a comment need a space after its `#` too?** Here it doesn't, so `detector APD #1: efficiency
+  60%` is a perfect detector called APD, with a comment. Asking for the space would catch that, but
+  would refuse `efficiency 60% #measured`.
 
 ## Rules that must always hold
 1. One photon never fires two detectors when false clicks are turned off.
@@ -28,7 +36,11 @@
 - Every part has to be on a path from the input. A layout needn't have a detector.
 - A splitter has two beams or more, and a filter has one. Their shares may not total more than 1.
 - A name has letters, digits, `_`, `-` and `.`, and doesn't begin with `-`. Case matters. No part may
-  be called `input` or `dump`, and each layout has its own names.
+  be called `input` or `dump`, and each layout has its own names. Subscripts and combining marks, which
+  Hindi and Thai need, don't count as letters.
+- A file that isn't UTF-8, even in a comment, counts as unreadable, and no line is named.
+- A line ends at LF or CR LF. A lone CR doesn't end a line, and so doesn't end a comment.
+- If `--layout` or `--source` is given twice, the last one counts.
 - A number's exponent, as in `1e-4`, has to fit in 16 bits.
 - A source with an absurd number of photons, or a layout with dozens of detectors, isn't refused. The
   program runs until memory runs out.

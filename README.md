@@ -66,8 +66,9 @@ A file may have any number of sources and layouts. Two beams may not enter the s
 could interfere, and the calculation leaves that out. A comment begins at a `#` that starts a line or
 follows a space or a tab.
 
-No size is refused, but each detector doubles the work. Sixteen take under a second, and twenty take
-several seconds and about 700 MB.
+Each detector doubles the work, and longer numbers add to it. With numbers of about three digits,
+sixteen detectors take about a second, and twenty take up to half a minute and 1.3 GB. A sweep of
+100,000 small layouts is ranked in two seconds.
 
 ## What's proved and what's tested
 
@@ -111,8 +112,9 @@ Fractions:
 - The other refusals, and every refusal's wording, line and exit code.
 - Picking the sources and layouts that a command names.
 - All that's done to print a table: its labels, the order of its rows and of tied layouts, which number
-  goes in which cell, rounding, correlations and the line that names the best layout.
-- That the calculation finishes. An absurdly large bench runs out of memory.
+  goes in which cell, writing a coincidence's sum as a fraction, rounding, correlations and the line
+  that names the best layout.
+- That the calculation finishes, and how long it takes. An absurdly large bench runs out of memory.
 
 Each command is compared, on generated benches, with a separate model that deals out the photons at
 every splitter. Those benches have up to eight detectors, four photons and four beams to a splitter, and
