@@ -1,20 +1,6 @@
 # Notes
 
 ## Open questions about the spec
-- **What does it mean for two sources to appear different?** The spec names no measure. Layouts are
-  ranked by the total variation distance between the two sources' click patterns, which is exact and
-  says how well *one* pulse tells them apart. Over a long run of pulses another layout may do better.
-  To tell one photon from darkness, a 50% detector with 30% false clicks ranks above a 30% one with
-  none. Yet after ten pulses the first gives the right answer 88% of the time, and the second 99%.
-- **Does "fire together" rule out the other detectors?** Here it doesn't: a coincidence of A and B
-  counts whatever C does, as a coincidence counter would. "A and B and no other" is a click pattern.
-- **Are a source's "odds" chances or relative weights?** Here they're chances, and a source whose
-  chances don't total exactly one is refused, since rescaling them would hide a typing mistake.
-- **Is a false click "rate" per second?** Here it's the chance per pulse, since the spec has no time
-  in it. For a rate in hertz, multiply by the length of the counting window.
-- **Should a bench that's too large be refused?** The spec says "a few photons" and gives no limit, so
-  here it isn't. `P(30000) = 1` takes half a minute and 1 GB, and ranking 24 detectors takes a minute
-  and 3 GB. `P(10000000) = 1` takes 1 GB even in a source that isn't asked for.
 - **Should a comment need a space after its `#` too?** Here it doesn't, so `detector APD #1: efficiency
   60%` is a perfect detector called APD, with a comment. Asking for the space would catch that, but
   would refuse `efficiency 60% #measured`.
@@ -30,6 +16,11 @@
 7. A mistake in my bench file is refused with its line, and never turned into numbers.
 
 ## Other rules
+- `rank` goes by the total variation distance between the two sources' click patterns for *one* pulse,
+  even where another layout would do better over a long run.
+- A coincidence of A and B counts whatever the other detectors do. "A and B and no other" is a pattern.
+- A source's odds are chances, and must total exactly 1. They're never rescaled.
+- A false click rate is a chance per pulse. For a rate in hertz, multiply by the counting window.
 - One mistake refuses the whole file, even in a layout that wasn't asked for. Only the first that's
   found is reported, and nothing goes to standard output.
 - A beam whose share is 0 still counts when paths rejoin. A loop is refused too.
@@ -42,8 +33,8 @@
 - A line ends at LF or CR LF. A lone CR doesn't end a line, and so doesn't end a comment.
 - If `--layout` or `--source` is given twice, the last one counts.
 - A number's exponent, as in `1e-4`, has to fit in 16 bits.
-- A source with an absurd number of photons, or a layout with dozens of detectors, isn't refused. The
-  program runs until memory runs out.
+- There's no limit on photons or detectors. On an absurdly large bench the program runs until memory
+  runs out, and a source takes its memory even if it isn't asked for.
 - Patterns are listed by their number of clicks, and then in the order of the detectors' lines.
   Impossible ones are listed with chance 0.
 - A correlation is `-` for one detector, or if a detector in the group never clicks.
