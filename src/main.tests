@@ -85,6 +85,59 @@ test "a # in a detector's name is refused, and doesn't hide its efficiency" with
   expect run_on(lab.replace("B", "APD#2"), "patterns lab") == refuses(1, message)
 }
 
+// What a # that doesn't begin a comment is refused with.
+const stray_hash =
+  "a name or a number can't have a `#`, and a comment needs a space on each side of its `#`"
+
+test "a serial number after a detector's name is refused, and doesn't make it perfect"
+    with scenarios {
+  hbt = """
+    source one: P(1) = 1
+    layout hbt
+      input -> BS
+      splitter BS: 1/2 -> A, 1/2 -> B
+      detector A #1043: efficiency 60%, false clicks 1e-3
+      detector B #1044: efficiency 55%, false clicks 1e-3
+    """
+  expect run_on(hbt, "patterns lab") == refuses(1, "lab:5: {stray_hash}")
+
+  direct = """
+    source one: P(1) = 1
+    layout direct
+      input -> APD #1
+      detector APD #1: efficiency 60%
+    """
+  expect run_on(direct, "patterns lab") == refuses(1, "lab:3: {stray_hash}")
+}
+
+test "a comment after other text needs a space after its #" with scenarios {
+  file = "source one: P(1) = 1\nlayout direct\ninput -> A\ndetector A: efficiency 60% #measured\n"
+  expect run_on(file, "coincidences lab") == refuses(1, "lab:4: {stray_hash}")
+}
+
+test "comments may have tabs, more #s or nothing in them" with scenarios {
+  file = """
+    #bench 2
+    source one: P(1) = 1 #
+    layout hbt\t#\t50 µm fibre
+      input -> BS
+      splitter BS: 1/2 -> A, 1/2 -> B
+      #detector A: efficiency 10%
+      detector A: efficiency 60%  # serial #1043, APD#1
+      detector B: efficiency 50% #
+    """
+  expect run_on(file, "patterns lab") == prints("""
+    Layout hbt, source one
+
+    Only these click  Chance  Exactly
+    (silence)         0.45    9/20
+    A                 0.3     3/10
+    B                 0.25    1/4
+    A + B             0       0
+    (total)           1       1
+    """)
+}
+
 test "an unknown name is refused with the names that there are" with scenarios {
   (option, message) = each(
     ("-s laser", "lab: there's no source laser. The file has single, pairs"),
