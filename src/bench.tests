@@ -100,11 +100,11 @@ test "a name is kept whole and changes no number, or else is refused where it fi
   expect "{reach.caught.exact()} {reach.false_clicks.exact()}" == "3/100 1/1000"
 }
 
-test "no character in a word makes the rest of its line go unread" {
+test "nothing that's typed into a line as part of a word makes the rest of it go unread" {
   line = each(every_kind.lines())
   mark = each_mark()
+  typed = each("{mark}", " {mark}2", "\t{mark}2")
   for at in 1..=line.size {
-    if line[at - 1] == ' ' { continue }
-    expect statement.parse("{line[..at]}{mark}{line[at..]} ?", 7) fails Mistake { line: 7, .. }
+    expect statement.parse("{line[..at]}{typed}{line[at..]} ?", 7) fails Mistake { line: 7, .. }
   }
 }

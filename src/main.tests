@@ -402,6 +402,34 @@ test "a wrong line anywhere in a layout is refused with its number" (
   expect run_beside_lab(lines.join(""), command) == refuses(1, "lab:{at + 1}: {message}")
 }
 
+// The ways to add a comment to a line that may have other text.
+table Remark  | opening: Str {
+  after_space | " # "
+  after_tab   | "\t#\t"
+  after_both  | " \t# "
+}
+
+test "a comment at the end of any line changes no answer" (
+  tree: Tree,
+  remarks: [(Remark, Text)?; 5],
+  command: u8,
+) with scenarios {
+  plain = "\n#a note\n \t\nsource dark: P(0) = 1 #\n{tree.written("tree")}"
+  var remarked = ""
+  for at, line in plain.lines() {
+    remarked.add(line)
+    if remarks[at % 5] is some((remark, words)) {
+      remarked.add(remark.opening + words.replace("\n", "#").replace("\r", "#"))
+    }
+
+    remarked.add("\n")
+  }
+
+  expected = run_beside_lab(plain, command)
+  expect expected.exit_code == 0
+  expect run_beside_lab(remarked, command) == expected
+}
+
 const example: [u8] = embed "../examples/lab.bench"
 
 test "on the example bench, more detectors help and a filter hurts" with scenarios {

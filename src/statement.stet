@@ -35,11 +35,32 @@ pub fn parse(text: Str, line: Int) -> Statement? {
 // Only a # that begins a word begins a comment. One inside a word, as in APD#2, is left in the line
 // to be refused, since the line would often make sense without what follows it.
 fn without_comment(text: Str) -> Str {
+  // Nothing is dropped but a comment, and no comment is kept.
+  claim if succeeds { text.starts_with(result) and not result.has('#') }
+  claim if succeeds {
+    result.size == text.size or can_begin_comment(text.bytes, result.size)
+  }
+
+  // A line is refused exactly when it has a # that's in no comment.
+  claim succeeds == every at in 0..text.size {
+    if text[at] == '#' {
+      any start in 0..=at { can_begin_comment(text.bytes, start) }
+    }
+  }
+
   for at, byte in text.bytes {
     if byte == '#' and (at == 0 or text[at - 1].is_space()) { return text[..at] }
   }
 
   text
+}
+
+spec fn can_begin_comment(text: [u8], at: Int) -> Bool {
+  if text.get(at) != '#' { return false }
+  is_first = every i in 0..at { text[i] is ' ' | '\t' }
+  has_space_before = text.get(at - 1) is some(' ' | '\t')
+  has_space_after = text.get(at + 1) is some(' ' | '\t') | none
+  is_first or (has_space_before and has_space_after)
 }
 
 // How a line that begins like this one should be written.
