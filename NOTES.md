@@ -1,9 +1,7 @@
 # Notes
 
 ## Open questions about the spec
-- **Should a comment need a space after its `#` too?** Here it doesn't, so `detector APD #1: efficiency
-  60%` is a perfect detector called APD, with a comment. Asking for the space would catch that, but
-  would refuse `efficiency 60% #measured`.
+None.
 
 ## Rules that must always hold
 1. One photon never fires two detectors when false clicks are turned off.
@@ -14,6 +12,8 @@
 5. The coincidence tables agree with the click patterns.
 6. A layout is never ranked above one that tells the two sources apart better.
 7. A mistake in my bench file is refused with its line, and never turned into numbers.
+8. Adding a comment, written as README.md says, to the end of any line of an accepted file changes no
+   answer.
 
 ## Other rules
 - `rank` goes by the total variation distance between the two sources' click patterns for *one* pulse,
@@ -24,6 +24,8 @@
 - One mistake refuses the whole file, even in a layout that wasn't asked for. Only the first that's
   found is reported, and nothing goes to standard output.
 - A beam whose share is 0 still counts when paths rejoin. A loop is refused too.
+- A `#` with only spaces or tabs before it begins a comment. After other text, it needs a space or a tab
+  before it, and a space, a tab or the line's end after it. Any other `#` outside a comment is a mistake.
 - Every part has to be on a path from the input. A layout needn't have a detector.
 - A splitter has two beams or more, and a filter has one. Their shares may not total more than 1.
 - A name has letters, digits, `_`, `-` and `.`, and doesn't begin with `-`. Case matters. No part may

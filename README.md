@@ -63,8 +63,15 @@ command line or an unreadable file, and 3 if output was lost.
       detector B                                        # perfect, unless you say otherwise
 
 A file may have any number of sources and layouts. Two beams may not enter the same part, since they
-could interfere, and the calculation leaves that out. A comment begins at a `#` that starts a line or
-follows a space or a tab.
+could interfere, and the calculation leaves that out.
+
+A `#` with nothing but spaces or tabs before it begins a comment, whatever follows it. After other text,
+it needs a space or a tab before it, and a space, a tab or the line's end after it. Within a comment, a
+`#` means nothing. Any other `#` is refused, as in `detector A #1043` or `efficiency 60% #measured`.
+
+**A serial number with a space on each side of its `#` can't be told from a comment.** So
+`detector A # 1043: efficiency 60%` is a perfect detector and a comment, with no warning. Write
+`detector A: efficiency 60%  # serial 1043` instead.
 
 Each detector doubles the work, and longer numbers add to it. With numbers of about three digits,
 sixteen detectors take about a second, and twenty take up to half a minute and 1.3 GB. A sweep of
@@ -72,8 +79,13 @@ sixteen detectors take about a second, and twenty take up to half a minute and 1
 
 ## What's proved and what's tested
 
-**Proved,** for every source and layout, whenever the calculation finishes. The proofs begin where the
-file has been read into parts and numbers, and end at the numbers that go into the tables.
+**Proved,** for every source and layout, whenever the calculation finishes. Apart from the first, the
+proofs begin where the file has been read into parts and numbers, and end at the numbers that go into
+the tables.
+
+Comments:
+- The step that takes a comment off a line drops just the comment, as defined above. It refuses the line
+  exactly when it has a `#` that's in no comment.
 
 Sources and layouts:
 - A source is accepted exactly when its chances total one. It then emits each number of photons with
@@ -107,8 +119,8 @@ Fractions:
   library is right, which is only tested. No chance's value, tie or source's total depends on that.
 
 **Only tested:**
-- Reading the file and the options. That includes what each written number is worth, that it's at most
-  one, and which layout a part belongs to.
+- The rest of reading the file, and the options. That includes what each written number is worth, that
+  it's at most one, which layout a part belongs to, and that adding a comment changes no answer.
 - The other refusals, and every refusal's wording, line and exit code.
 - Picking the sources and layouts that a command names.
 - All that's done to print a table: its labels, the order of its rows and of tied layouts, which number

@@ -80,14 +80,13 @@ test "a layout whose paths rejoin prints no numbers" with scenarios {
   expect run_on(rejoined, "patterns lab") == refuses(1, message)
 }
 
-test "a # in a detector's name is refused, and doesn't hide its efficiency" with scenarios {
-  message = "lab:10: expected a name made of letters, digits, _, - and ., but found `APD#2`"
-  expect run_on(lab.replace("B", "APD#2"), "patterns lab") == refuses(1, message)
-}
-
 // What a # that doesn't begin a comment is refused with.
 const stray_hash =
   "a name or a number can't have a `#`, and a comment needs a space on each side of its `#`"
+
+test "a # in a detector's name is refused, and doesn't hide its efficiency" with scenarios {
+  expect run_on(lab.replace("B", "APD#2"), "patterns lab") == refuses(1, "lab:10: {stray_hash}")
+}
 
 test "a serial number after a detector's name is refused, and doesn't make it perfect"
     with scenarios {

@@ -8,10 +8,11 @@ import ./source { PhotonCount, Source }
 pub type Statement = source(Text, Source) | layout(Text) | part(Part)
 
 const dump = "dump"
+const blank = ascii_set(" \t")
 
 // Returns none for a blank line or a comment.
 pub fn parse(text: Str, line: Int) -> Statement? {
-  content = without_comment(text).trim()
+  content = without_comment(text, line).trim()
   if content.is_empty() { return none }
 
   (before_arrow, after_arrow) = content.cut_text("->")
@@ -32,9 +33,9 @@ pub fn parse(text: Str, line: Int) -> Statement? {
   }
 }
 
-// Only a # that begins a word begins a comment. One inside a word, as in APD#2, is left in the line
-// to be refused, since the line would often make sense without what follows it.
-fn without_comment(text: Str) -> Str {
+// A # that might be part of a name, as in APD#2 or APD #2, is refused, since the line would often
+// make sense without what follows it.
+fn without_comment(text: Str, line: Int) -> Str {
   // Nothing is dropped but a comment, and no comment is kept.
   claim if succeeds { text.starts_with(result) and not result.has('#') }
   claim if succeeds {
@@ -48,11 +49,14 @@ fn without_comment(text: Str) -> Str {
     }
   }
 
-  for at, byte in text.bytes {
-    if byte == '#' and (at == 0 or text[at - 1].is_space()) { return text[..at] }
-  }
+  at = text.bytes.find('#') else return text
+  starts_line = text.bytes.skip(0, blank) == at
+  space_follows = at + 1 == text.size or blank.has(text[at + 1])
+  if starts_line or (blank.has(text[at - 1]) and space_follows) { return text[..at] }
 
-  text
+  message =
+    "a name or a number can't have a `#`, and a comment needs a space on each side of its `#`"
+  fail Mistake { line, message }
 }
 
 spec fn can_begin_comment(text: [u8], at: Int) -> Bool {

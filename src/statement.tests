@@ -18,11 +18,25 @@ fn complaint(text: Str) -> Text {
 
 test "blank lines and comments say nothing" { expect parse(each("", " \t", " # a: b"), 1) is none }
 
-test "a comment begins at a # that starts a line or follows a space or a tab" {
+test "a # that starts a line begins a comment, whatever follows it" {
   comment = each("#", "#2", "## APD#2, efficiency 10%", "# 45° #")
-  expect parse(comment, 1) is none
+  expect parse("{each("", " ", "\t \t")}{comment}", 1) is none
+}
+
+test "after other text, a comment has a space or a tab on each side of its #" {
+  comment = each("#", "# 2", "#\t2", "# # APD#2, efficiency 10%", "# 45° #")
   expect action_of("detector A: efficiency 60%{each(" ", "\t")}{comment}") == sensor("0.6", "0")
-  expect complaint("detector A: efficiency 60%#dim").ends_with("but found `60%#dim`")
+}
+
+test "any other # is refused" {
+  stray =
+    each("#", "#dim", "# dim", " #2", "\t#2", " ## dim", " #2 # dim", "\u{c}# dim", " #\u{a0}")
+  expect complaint("detector A: efficiency 60%{stray}")
+    .ends_with("a comment needs a space on each side of its `#`")
+}
+
+test "a serial number with a space after its # is a comment" {
+  expect action_of("detector A # 1043: efficiency 60%") == sensor("1", "0")
 }
 
 test "a source's counts may have gaps, and come in any order" {
