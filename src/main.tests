@@ -137,6 +137,41 @@ test "comments may have tabs, more #s or nothing in them" with scenarios {
     """)
 }
 
+test "a layout that's pasted in with CR line ends is ranked" with scenarios {
+  file = "source one: P(1) = 1\nsource dark: P(0) = 1\n"
+    + "layout dim\n  input -> A\n  detector A: efficiency 30%\n"
+    + "# the new detector\rlayout bright\r  input -> A\r  detector A: efficiency 90%\r"
+  expect run_on(file, "rank lab one dark") == prints("""
+    Best at telling one from dark: bright
+
+    Rank  Layout  Right guess  Difference  Exactly
+    1     bright  0.95         0.9         9/10
+    2     dim     0.65         0.3         3/10
+    """)
+}
+
+test "a comment ends at a lone CR" with scenarios {
+  file = "source pair: P(2) = 1 #\r\nlayout dim #\r"
+    + "  input -> A # straight in\r  detector A: efficiency 30%\r"
+  expect run_on(file, "patterns lab") == prints("""
+    Layout dim, source pair
+
+    Only these click  Chance  Exactly
+    (silence)         0.49    49/100
+    A                 0.51    51/100
+    (total)           1       1
+    """)
+}
+
+test "a message's line number counts LF, CR LF and CR" with scenarios {
+  file = "source one: P(1) = 1\r\n# a note\r\rlayout dim\n\r"
+    + "  input -> A\r\n  detector A: efficiency 130%\r"
+  expect run_on(file, "patterns lab") == refuses(
+    1,
+    "lab:7: expected a number from 0 to 1, such as 1/3, 0.25 or 80%, but found `130%`",
+  )
+}
+
 test "an unknown name is refused with the names that there are" with scenarios {
   (option, message) = each(
     ("-s laser", "lab: there's no source laser. The file has single, pairs"),
