@@ -464,6 +464,61 @@ test "a comment at the end of any line changes no answer" (
   expect run_beside_lab(remarked, command) == expected
 }
 
+table LineEnd | written: Str {
+  lf          | "\n"
+  cr_lf       | "\r\n"
+  cr          | "\r"
+}
+
+// Ends the lines with each of `ends` in turn.
+fn saved_with(lines: [Text], ends: [LineEnd]) -> Text {
+  var file = ""
+  for at, line in lines {
+    end = ends[at % ends.size]
+
+    // After a CR, an empty line can't end in LF alone, since the two would make one line end.
+    would_merge = file.ends_with("\r") and line.is_empty() and end is :lf
+    file.add("{line}{if would_merge { "\r\n" } else { end.written }}")
+  }
+
+  file
+}
+
+// A sound file with comments and empty lines, whose layout tree comes after a comment.
+fn lines_with(tree: Tree) -> List<Text> {
+  file = "\n{lab.replace("direct", "direct #")}\n\n\n# 50 µm fibre\n{tree.written("tree")}"
+  file.lines().map(line => "{line}")
+}
+
+test "any mixture of line ends gives the same answers" (tree: Tree, mixture: [LineEnd; 7])
+    with scenarios {
+  lines = lines_with(tree)
+  command = each("patterns lab -s single", "rank lab single pairs")
+  expected = run_on(lines.join("\n"), command)
+  expect expected.exit_code == 0
+  expect run_on(saved_with(lines, mixture), command) == expected
+  expect run_on(saved_with(lines, [:cr]), command) == expected
+  expect run_on(saved_with(lines, [:cr_lf]), command) == expected
+}
+
+test "with any mixture of line ends, a mistake is refused with its line" (
+  tree: Tree,
+  mixture: [LineEnd; 7],
+  place: u8,
+) with scenarios {
+  (wrong, message) =
+    each(("detector A #2", stray_hash), ("layout", "expected `layout NAME`, but found `layout`"))
+
+  var lines = lines_with(tree)
+  at = Int(place) % (lines.size + 1)
+  lines.insert(at, wrong)
+  expected = refuses(1, "lab:{at + 1}: {message}")
+  expect run_on(saved_with(lines, mixture), "patterns lab") == expected
+  for end in LineEnd.all {
+    expect run_on(saved_with(lines, [end]), "patterns lab") == expected
+  }
+}
+
 const example: [u8] = embed "../examples/lab.bench"
 
 test "on the example bench, more detectors help and a filter hurts" with scenarios {
