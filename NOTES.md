@@ -14,6 +14,7 @@ None.
 7. A mistake in my bench file is refused with its line, and never turned into numbers.
 8. Adding a comment, written as README.md says, to the end of any line of an accepted file changes no
    answer.
+9. A file gives the same answers and messages, saved with LF, CR LF or CR.
 
 ## Other rules
 - `rank` goes by the total variation distance between the two sources' click patterns for *one* pulse,
@@ -32,7 +33,8 @@ None.
   be called `input` or `dump`, and each layout has its own names. Subscripts and combining marks, which
   Hindi and Thai need, don't count as letters.
 - A file that isn't UTF-8, even in a comment, counts as unreadable, and no line is named.
-- A line ends at LF or CR LF. A lone CR doesn't end a line, and so doesn't end a comment.
+- A line ends at LF, CR LF or a lone CR, in any mixture, and a comment ends with its line. Line numbers
+  count all three, and CR LF is one. No other character ends a line.
 - If `--layout` or `--source` is given twice, the last one counts.
 - A number's exponent, as in `1e-4`, has to fit in 16 bits.
 - There's no limit on photons or detectors. On an absurdly large bench the program runs until memory

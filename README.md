@@ -63,7 +63,8 @@ command line or an unreadable file, and 3 if output was lost.
       detector B                                        # perfect, unless you say otherwise
 
 A file may have any number of sources and layouts. Two beams may not enter the same part, since they
-could interfere, and the calculation leaves that out.
+could interfere, and the calculation leaves that out. Lines may end in LF, CR LF or CR, in any mixture,
+and a comment ends with its line.
 
 A `#` with nothing but spaces or tabs before it begins a comment, whatever follows it. After other text,
 it needs a space or a tab before it, and a space, a tab or the line's end after it. Within a comment, a
@@ -119,8 +120,9 @@ Fractions:
   library is right, which is only tested. No chance's value, tie or source's total depends on that.
 
 **Only tested:**
-- The rest of reading the file, and the options. That includes what each written number is worth, that
-  it's at most one, which layout a part belongs to, and that adding a comment changes no answer.
+- The rest of reading the file, and the options. That includes where a line ends, what each written
+  number is worth, that it's at most one, which layout a part belongs to, and that adding a comment or
+  changing the line ends changes no answer.
 - The other refusals, and every refusal's wording, line and exit code.
 - Picking the sources and layouts that a command names.
 - All that's done to print a table: its labels, the order of its rows and of tied layouts, which number

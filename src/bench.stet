@@ -13,7 +13,7 @@ data Draft { name: Text, line: Int, parts: List<Part> }
 // Fails with a Mistake if anything is wrong, even in a layout that the command won't use.
 pub fn parse(text: Str) -> Bench {
   var sources = Map<Text, Source>(), drafts = List<Draft>(), layout_names = Set<Text>()
-  for index, content in text.trim_prefix("\u{feff}").lines() {
+  for index, content in with_lf_ends(text).trim_prefix("\u{feff}").lines() {
     line = index + 1
     said = statement.parse(content, line) else continue
     match take said {
@@ -41,6 +41,9 @@ pub fn parse(text: Str) -> Bench {
 
   Bench { sources, layouts: drafts.map(draft => draft.finish()) }
 }
+
+// A line ends at LF, CR LF or a lone CR.
+fn with_lf_ends(text: Str) -> Text { text.replace("\r\n", "\n").replace("\r", "\n") }
 
 fn Draft.finish(self) -> Layout {
   Layout(@name, @line, @parts) catch Rejoin(rejoin) {

@@ -61,7 +61,8 @@ test "a damaged file is read or refused, and never crashes" (position: u16, byte
   at = Int(position) % damaged.size
   if byte is some(new_byte) { damaged[at] = new_byte } else { damaged.truncate(at) }
   bench = parse(damaged.utf8_lossy()) catch mistake {
-    expect 1 <= mistake.line <= damaged.count(each => each == '\n') + 1
+    ends = damaged.count(each => each is '\n' | '\r') - damaged.find_all_bytes("\r\n").size
+    expect 1 <= mistake.line <= ends + 1
     return
   }
 
