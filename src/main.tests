@@ -172,6 +172,17 @@ test "a message's line number counts LF, CR LF and CR" with scenarios {
   )
 }
 
+const not_utf8 = "this line isn't UTF-8 text. Save the file as UTF-8"
+
+test "a Latin-1 µ in a comment is refused with its line" with scenarios {
+  file = concat([
+    "source one: P(1) = 1\nlayout direct\n# 50 ",
+    [0xb5],
+    "m fibre\ninput -> A\ndetector A\n",
+  ])
+  expect run_on(file, "patterns lab") == refuses(1, "lab:3: {not_utf8}")
+}
+
 test "an unknown name is refused with the names that there are" with scenarios {
   (option, message) = each(
     ("-s laser", "lab: there's no source laser. The file has single, pairs"),
