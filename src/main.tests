@@ -530,6 +530,40 @@ test "with any mixture of line ends, a mistake is refused with its line" (
   }
 }
 
+// Latin-1 µ and é, a character that's cut short, an overlong LF, a surrogate, one past the last
+// character, and the mark that begins UTF-16.
+const bad_bytes: List<List<u8>> = [
+  [0xb5],
+  [0xe9],
+  [0xe2, 0x82],
+  [0xc0, 0x8a],
+  [0xed, 0xa0, 0x80],
+  [0xf4, 0x90, 0x80, 0x80],
+  [0xff, 0xfe],
+]
+
+test "wherever a file stops being UTF-8, it's refused with that line" (
+  tree: Tree,
+  mixture: [LineEnd; 7],
+  place: u8,
+  column: u8,
+) with scenarios {
+  var lines = lines_with(tree)
+  at = Int(place) % lines.size
+  before = lines[at].first_bytes(Int(column) % (lines[at].size + 1)).size
+  lines[at].insert(before, "?")
+
+  // Neither a byte-order mark nor a later bad line moves the number.
+  (start, finish) = each(("", ""), ("\u{feff}", "# ?"))
+  file = "{start}{saved_with(lines, mixture)}{finish}".bytes.replace("?", each(bad_bytes))
+  expect run_on(file, "patterns lab") == refuses(1, "lab:{at + 1}: {not_utf8}")
+}
+
+test "a file that isn't UTF-8 is refused for that before any other mistake" with scenarios {
+  expect run_on(concat(["mirror m\n# 50 ", [0xc2]]), "patterns lab")
+    == refuses(1, "lab:2: {not_utf8}")
+}
+
 const example: [u8] = embed "../examples/lab.bench"
 
 test "on the example bench, more detectors help and a filter hurts" with scenarios {
