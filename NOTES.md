@@ -32,7 +32,8 @@ None.
 - A name has letters, digits, `_`, `-` and `.`, and doesn't begin with `-`. Case matters. No part may
   be called `input` or `dump`, and each layout has its own names. Subscripts and combining marks, which
   Hindi and Thai need, don't count as letters.
-- A file that isn't UTF-8, even in a comment, counts as unreadable, and no line is named.
+- Text that isn't UTF-8, even in a comment, is a mistake. The first such line is named, ahead of any
+  other mistake in the file.
 - A line ends at LF, CR LF or a lone CR, in any mixture, and a comment ends with its line. Line numbers
   count all three, and CR LF is one. No other character ends a line.
 - If `--layout` or `--source` is given twice, the last one counts.

@@ -63,8 +63,8 @@ command line or an unreadable file, and 3 if output was lost.
       detector B                                        # perfect, unless you say otherwise
 
 A file may have any number of sources and layouts. Two beams may not enter the same part, since they
-could interfere, and the calculation leaves that out. Lines may end in LF, CR LF or CR, in any mixture,
-and a comment ends with its line.
+could interfere, and the calculation leaves that out. The file has to be UTF-8, even in its comments.
+Lines may end in LF, CR LF or CR, in any mixture, and a comment ends with its line.
 
 A `#` with nothing but spaces or tabs before it begins a comment, whatever follows it. After other text,
 it needs a space or a tab before it, and a space, a tab or the line's end after it. Within a comment, a

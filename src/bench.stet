@@ -11,9 +11,9 @@ pub data Bench { sources: Map<Text, Source>, layouts: List<Layout> }
 data Draft { name: Text, line: Int, parts: List<Part> }
 
 // Fails with a Mistake if anything is wrong, even in a layout that the command won't use.
-pub fn parse(text: Str) -> Bench {
+pub fn parse(contents: [u8]) -> Bench {
   var sources = Map<Text, Source>(), drafts = List<Draft>(), layout_names = Set<Text>()
-  for index, content in with_lf_ends(text).trim_prefix("\u{feff}").lines() {
+  for index, content in decode(contents).trim_prefix("\u{feff}").lines() {
     line = index + 1
     said = statement.parse(content, line) else continue
     match take said {
@@ -42,8 +42,16 @@ pub fn parse(text: Str) -> Bench {
   Bench { sources, layouts: drafts.map(draft => draft.finish()) }
 }
 
-// A line ends at LF, CR LF or a lone CR.
-fn with_lf_ends(text: Str) -> Text { text.replace("\r\n", "\n").replace("\r", "\n") }
+// Returns the file's text with LF at the end of each line, where it may have CR LF or a lone CR.
+fn decode(contents: [u8]) -> Text {
+  bytes = contents.replace("\r\n", "\n").replace("\r", "\n")
+  if bytes.find_invalid_utf8() is some(at) {
+    line = bytes[..at].count(byte => byte == '\n') + 1
+    fail Mistake { line, message: "this line isn't UTF-8 text. Save the file as UTF-8" }
+  }
+
+  bytes.into_text() else panic("no invalid byte was found")
+}
 
 fn Draft.finish(self) -> Layout {
   Layout(@name, @line, @parts) catch Rejoin(rejoin) {

@@ -60,7 +60,10 @@ test "a damaged file is read or refused, and never crashes" (position: u16, byte
   var damaged = copy two_layouts.bytes
   at = Int(position) % damaged.size
   if byte is some(new_byte) { damaged[at] = new_byte } else { damaged.truncate(at) }
-  bench = parse(damaged.utf8_lossy()) catch mistake {
+
+  // Mending a bad byte lets the rest of its line be read.
+  if each(false, true) { damaged = damaged.utf8_lossy().into_bytes() }
+  bench = parse(damaged) catch mistake {
     ends = damaged.count(each => each is '\n' | '\r') - damaged.find_all_bytes("\r\n").size
     expect 1 <= mistake.line <= ends + 1
     return

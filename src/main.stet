@@ -39,7 +39,7 @@ fn missing(kind: Str, name: Str, known: [Text]) -> Missing {
 }
 
 fn read_bench(file: cli.File) -> Bench {
-  loaded = bench.parse(io.read_text(file.path()))
+  loaded = bench.parse(io.read(file.path()))
   if loaded.sources.is_empty() { fail Missing { message: "the file describes no source" } }
   if loaded.layouts.is_empty() { fail Missing { message: "the file describes no layout" } }
   loaded
