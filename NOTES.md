@@ -25,8 +25,6 @@ None.
 - One mistake refuses the whole file, even in a layout that wasn't asked for. Only the first that's
   found is reported, and nothing goes to standard output.
 - A beam whose share is 0 still counts when paths rejoin. A loop is refused too.
-- A `#` with only spaces or tabs before it begins a comment. After other text, it needs a space or a tab
-  before it, and a space, a tab or the line's end after it. Any other `#` outside a comment is a mistake.
 - Every part has to be on a path from the input. A layout needn't have a detector.
 - A splitter has two beams or more, and a filter has one. Their shares may not total more than 1.
 - A name has letters, digits, `_`, `-` and `.`, and doesn't begin with `-`. Case matters. No part may
@@ -34,6 +32,8 @@ None.
   Hindi and Thai need, don't count as letters.
 - Text that isn't UTF-8, even in a comment, is a mistake. The first such line is named, ahead of any
   other mistake in the file.
+- A `#` with only spaces or tabs before it begins a comment. After other text, it needs a space or a tab
+  before it, and a space, a tab or the line's end after it. Any other `#` outside a comment is a mistake.
 - A line ends at LF, CR LF or a lone CR, in any mixture, and a comment ends with its line. Line numbers
   count all three, and CR LF is one. No other character ends a line.
 - If `--layout` or `--source` is given twice, the last one counts.

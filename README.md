@@ -80,9 +80,9 @@ sixteen detectors take about a second, and twenty take up to half a minute and 1
 
 ## What's proved and what's tested
 
-**Proved,** for every source and layout, whenever the calculation finishes. Apart from the first, the
-proofs begin where the file has been read into parts and numbers, and end at the numbers that go into
-the tables.
+**Proved,** for every source and layout, whenever the calculation finishes. Apart from the one about
+comments, the proofs begin where the file has been read into parts and numbers, and end at the numbers
+that go into the tables.
 
 Comments:
 - The step that takes a comment off a line drops just the comment, as defined above. It refuses the line
@@ -133,7 +133,8 @@ Fractions:
 Each command is compared, on generated benches, with a separate model that deals out the photons at
 every splitter. Those benches have up to eight detectors, four photons and four beams to a splitter, and
 their lines are in any order. They're also spoiled with rejoining paths, stray beams and wrong lines,
-and each refusal's message and line is compared.
+and each refusal's message and line is compared. Others get comments, mixed line ends and bytes that
+aren't UTF-8.
 
 **Checked on every run,** by stopping the program before it prints: the detectors together catch no more
 light than enters, a false click's chance is at most one, a source's chances still total one over their
