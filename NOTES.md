@@ -10,11 +10,16 @@ None.
 4. Every fraction is exact: it's the chance that I'd get by following each photon through the bench,
    with a detector clicking once whether one photon arrives or five.
 5. The coincidence tables agree with the click patterns.
-6. A layout is never ranked above one that tells the two sources apart better.
+6. A layout is never ranked above one that tells the two sources apart better: from one pulse in
+   `rank`, and in fewer pulses in `plan`.
 7. A mistake in my bench file is refused with its line, and never turned into numbers.
 8. Adding a comment, written as README.md says, to the end of any line of an accepted file changes no
    answer.
 9. A file gives the same answers and messages, saved with LF, CR LF or CR.
+10. If I count as many pulses as `plan` says, and either source is equally likely, `judge` favors the
+    wrong one no more often than the risk.
+11. A run gets the same answer whether I write it with `(silence)` or with `(pulses)`.
+12. A mistake in my counts is refused, and never turned into a verdict.
 
 ## Other rules
 - `rank` goes by the total variation distance between the two sources' click patterns for *one* pulse,
@@ -36,11 +41,21 @@ None.
   before it, and a space, a tab or the line's end after it. Any other `#` outside a comment is a mistake.
 - A line ends at LF, CR LF or a lone CR, in any mixture, and a comment ends with its line. Line numbers
   count all three, and CR LF is one. No other character ends a line.
-- If `--layout` or `--source` is given twice, the last one counts.
+- If `--layout`, `--source` or `--risk` is given twice, the last one counts.
 - A number's exponent, as in `1e-4`, has to fit in 16 bits.
 - There's no limit on photons or detectors. On an absurdly large bench the program runs until memory
   runs out, and a source takes its memory even if it isn't asked for.
 - Patterns are listed by their number of clicks, and then in the order of the detectors' lines.
   Impossible ones are listed with chance 0.
 - A correlation is `-` for one detector, or if a detector in the group never clicks.
-- Only exactly equal differences tie. Tied layouts share a rank, and keep the file's order.
+- In `rank`, only exactly equal differences tie. In `plan`, equal numbers of pulses tie, whatever the
+  overlaps, and so do all that say `never`. Tied layouts share a rank, and keep the file's order.
+- If no pattern can come from both sources, `plan` says 1 pulse, whatever the risk.
+- `judge` checks the bench file, then the sources' and the layout's names, and then opens the counts.
+  There, the first wrong line is reported ahead of anything that's wrong with the run as a whole.
+- A group that's given twice is a mistake at its second line, even in another order or with the same
+  count. So is a second `(silence)` or `(pulses)` line, of either kind.
+- A count may have any number of digits, and leading zeros, but no sign, point, exponent or separator.
+  `(silence)` and `(pulses)` have no spaces inside their brackets.
+- "Counts that no run could give" are those that contradict each other, such as more of `A + B` than of
+  `A` under `(pulses)`. A pattern that neither source can give is no mistake, and rules out both.
