@@ -77,6 +77,10 @@ fn divide_exactly(number: Nat, divisor: Nat) -> Nat {
   division.quotient
 }
 
+pub fn floor_quotient(number: Nat, divisor: Nat) -> Nat {
+  (number.div_rem(divisor) else panic("a divisor is never zero")).quotient
+}
+
 pub fn zero() -> Fraction {
   claim result.equals(0, 1)
 

@@ -1,7 +1,10 @@
 // Short ways for tests to write numbers, sources and optics.
+import big { Nat }
 import ./fraction { Fraction }
 import ./optics { Optics, Reach }
 import ./source { PhotonCount, Source }
+
+pub fn nat(whole: Int) -> Nat { Nat.from_u64(u64(whole)) }
 
 pub fn number(text: Str) -> Fraction { fraction.parse(text) else panic("not a number: {text}") }
 
