@@ -3,6 +3,10 @@
 import big { Nat }
 import ./fraction { floor_quotient }
 
+// The bits that a caller adds to those that it needs. No number has over 2^54 bits, so an error of
+// a few units is under 1e-20 even once it's multiplied by a logarithm.
+pub const spare_bits = 128
+
 // ln(top / bottom) in units of 2^-bits. It's never too large, and less than two units too small.
 pub fn below(top: Nat, bottom: Nat, bits: Size) -> Nat {
   require not bottom.is_zero() and top.compare(bottom) >= 0

@@ -1,0 +1,38 @@
+// A slow, obvious version of what's said of a long run, which calls nothing of the program's. It
+// raises chances to powers, where the program adds up logarithms.
+import big { Nat }
+import ./model { Chances, Ratio }
+
+fn nat_of(number: i128) -> Nat { big.Integer.from_i128(number).magnitude }
+
+fn over(top: Nat, bottom: Nat) -> Nat { (top.div_rem(bottom) else panic("not zero")).quotient }
+
+// Numbers from 0 to 1 are kept to this many binary places, far more than the tests' runs need.
+const places = 1024
+
+// overlap^pulses, rounded up at each step.
+fn overlap_power(first: Chances, second: Chances, pulses: Nat) -> Nat {
+  one = Nat.from_u64(1)
+  var overlap = Nat.zero(), power = one.shl(places)
+  for fired, a in first {
+    b = second.get(fired) else panic("both list every pattern")
+    top = nat_of(a.top).mul(nat_of(b.top)).shl(2 * places)
+    overlap = overlap.add(over(top, nat_of(a.bottom).mul(nat_of(b.bottom))).sqrt()).add(one)
+  }
+
+  for bit in reverse 0..pulses.bit_length() {
+    power = power.mul(power).shr(places).add(one)
+    if pulses.has_bit(bit) { power = power.mul(overlap).shr(places).add(one) }
+  }
+
+  power
+}
+
+// Whether overlap^pulses / 2 is at most the risk, and with one pulse fewer it's above the risk, or
+// too close to tell.
+pub fn is_fewest(pulses: Nat, first: Chances, second: Chances, risk: Ratio) -> Bool {
+  limit = over(nat_of(2 * risk.top).shl(places), nat_of(risk.bottom))
+  fewer = pulses.checked_sub(Nat.from_u64(1)) else return false
+  overlap_power(first, second, pulses).compare(limit) <= 0
+    and overlap_power(first, second, fewer).compare(limit) > 0
+}

@@ -1,0 +1,67 @@
+// Works out how many pulses it takes to tell two sources apart.
+import big { Nat }
+import ./clicks { Prediction }
+import ./fraction { Fraction, floor_quotient }
+import ./logarithm
+import ./ranking
+
+// The chance of naming the wrong source that's accepted. A coin toss would meet a risk of 1/2.
+pub type Risk { pub readonly chance: Fraction }
+  claim 0 < 2 * @chance.numerator.value() < @chance.denominator.value()
+
+pub fn Risk.read(text: Str) -> Risk? {
+  chance = try fraction.parse(text.trim())
+  if chance.is_zero() or chance.numerator.add(chance.numerator).compare(chance.denominator) >= 0 {
+    return none
+  }
+
+  Risk { chance }
+}
+
+// The smallest n for which overlap^n / 2 is at most the risk, or none if no run is long enough.
+// That's ln(1 / (2 risk)) / ln(1 / overlap), rounded up. Each step errs toward more pulses, by less
+// than 1e-20 of a pulse in all, so n is never too few, and one too many only at a boundary.
+pub fn pulses_needed(first: Prediction, second: Prediction, risk: Risk) -> Nat? {
+  require first.weights.size == second.weights.size
+
+  apart = ranking.difference(first, second)
+  if apart.is_zero() { return none }
+
+  // ln(1 / overlap) is at least apart^2 / 2, and so at least 2^-scale. Dividing by it magnifies an
+  // error in the dividend up to 2^scale times, and an error in itself twice over.
+  scale = 2 * (apart.denominator.bit_length() - apart.numerator.bit_length()) + 3
+  bits = scale + logarithm.spare_bits
+  overlap = overlap_above(first, second, bits + scale)
+  if overlap.top.is_zero() { return Nat.from_u64(1) }
+
+  per_pulse = logarithm.below(overlap.bottom, overlap.top, bits + scale)
+  wanted = logarithm.above(risk.chance.denominator, risk.chance.numerator.shl(1), bits)
+  floor_quotient(wanted.shl(scale), per_pulse).add(Nat.from_u64(1))
+}
+
+// A ratio that isn't worth reducing.
+data Overlap { top: Nat, bottom: Nat }
+
+// The sum of the roots of the products of the two chances. It's never too small, and too large by
+// a few parts in 2^bits at most, however small it is.
+fn overlap_above(first: Prediction, second: Prediction, bits: Size) -> Overlap {
+  var top = Nat.zero()
+  for pattern, weight in first.weights {
+    product = weight.mul(second.weights[pattern])
+    if not product.is_zero() { top = top.add(root(product, bits).high) }
+  }
+
+  Overlap { top, bottom: root(first.whole.mul(second.whole), bits).low }
+}
+
+data Bounds { low: Nat, high: Nat }
+
+// Bounds on 2^bits times a square root, which are one part in 2^bits apart at most. Only the
+// number's leading bits matter to that, and a weight may have millions.
+fn root(number: Nat, bits: Size) -> Bounds {
+  require not number.is_zero()
+
+  dropped = (number.bit_length() - 1) / 2
+  leading = number.shl(2 * bits).shr(2 * dropped).sqrt()
+  Bounds { low: leading.shl(dropped), high: leading.add(Nat.from_u64(1)).shl(dropped) }
+}
