@@ -7,6 +7,7 @@ import ./clicks { Prediction }
 import ./layout { Layout }
 import ./mistake { Mistake }
 import ./optics { Detector, has_no_false_clicks }
+import ./planning { Risk }
 import ./ranking
 import ./report
 import ./source { Source }
@@ -22,14 +23,21 @@ type Command =
   | coincidences(file: cli.File, Choice)  // print how often detectors fire together
   // find the layout that best tells two sources apart
   | rank(file: cli.File, source: Text, other_source: Text)
+  // find the layout that tells two sources apart in the fewest pulses
+  | plan(file: cli.File, source: Text, other_source: Text, Tolerance)
 
 data Choice {
   layout: Text?,  // show only this layout
   source: Text?,  // show only this source
 }
 
+data Tolerance {
+  risk: Risk = planning.usual_risk(),  // the chance of naming the wrong source that you accept
+}
+
 Options is cli.Cli { command as "COMMAND" }
 Choice is cli.Cli { layout as "-l --layout NAME", source as "-s --source NAME" }
+Tolerance is cli.Cli { risk as "--risk R" }
 
 // The command needs a source or a layout that the file doesn't have.
 data Missing { message: Text }
@@ -82,7 +90,7 @@ fn sections(loaded: Bench, choice: Choice, tables: fn([Detector], Prediction) ->
 
 fn Command.file(self) -> cli.File {
   match self {
-    :patterns(file, _) | :coincidences(file, _) | :rank(file, _, _) => file
+    :patterns(file, _) | :coincidences(file, _) | :rank(file, _, _) | :plan(file, _, _, _) => file
   }
 }
 
@@ -106,6 +114,10 @@ fn run(options: Options) -> Text {
       scores =
         ranking.rank(loaded.layouts, source_named(loaded, first), source_named(loaded, second))
       report.ranks(scores, first, second)
+    }
+    :plan(_, first, second, tolerance) => {
+      (a, b) = (source_named(loaded, first), source_named(loaded, second))
+      report.plans(planning.plan(loaded.layouts, a, b, tolerance.risk), first, second)
     }
   }
 }

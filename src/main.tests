@@ -1,5 +1,7 @@
 // These tests run the real main on a simulated machine.
+import big { Nat }
 import server/scenarios { CommandResult, run_command }
+import ./long_run
 import ./model { Lamp, Tree }
 
 const lab = """
@@ -358,7 +360,8 @@ test "rank agrees with dealing out the photons" (trees: [Tree; 3], a: Lamp, b: L
 }
 
 test "--no-false-clicks is the same as a file without any" with scenarios {
-  command = each("patterns lab", "coincidences lab", "rank lab single pairs")
+  command =
+    each("patterns lab", "coincidences lab", "rank lab single pairs", "plan lab single pairs")
   turned_off = run_on(lab, "{command} --no-false-clicks")
   expect turned_off.exit_code == 0
   expect turned_off == run_on(lab.replace(", false clicks 10%", ""), command)
@@ -379,8 +382,14 @@ fn line_of(parts: [model.Part], at: Size) -> Int {
 
 // Runs a command on a file that has this layout and then the lab's, which are sound.
 fn run_beside_lab(layout: Str, command: u8) -> CommandResult {
-  commands = ["patterns lab", "patterns lab -l direct", "coincidences lab", "rank lab single pairs"]
-  run_on(layout + lab, commands[command % 4])
+  commands = [
+    "patterns lab",
+    "patterns lab -l direct",
+    "coincidences lab",
+    "rank lab single pairs",
+    "plan lab single pairs",
+  ]
+  run_on(layout + lab, commands[Int(command) % commands.size])
 }
 
 // This makes interferometers, loops, dark beams that meet and two beams from one splitter.
@@ -570,4 +579,156 @@ test "on the example bench, more detectors help and a filter hurts" with scenari
   rows = rows_of(run_on(example, "rank lab heralded laser").stdout, 1)
   expect rows.map(row => "{row[1]} {row[3]}")
     == ["three-way 0.0626621", "two-way 0.0570513", "direct 0.0387404", "filtered 0.00389091"]
+}
+
+// Two faint sources, as a lab has them.
+const faint_lab = """
+  source heralded: P(0) = 0.980004, P(1) = 0.019992, P(2) = 0.000004
+  source laser: P(0) = 0.979219, P(1) = 0.020564, P(2) = 0.000216, P(3) = 0.000001
+
+  layout direct
+    input -> A
+    detector A: efficiency 65%, false clicks 1e-6
+
+  layout two-way
+    input -> half
+    splitter half: 1/2 -> A, 1/2 -> B
+    detector A: efficiency 55%, false clicks 1e-6
+    detector B: efficiency 55%, false clicks 1e-6
+
+  layout three-way
+    input -> thirds
+    splitter thirds: 1/3 -> A, 1/3 -> B, 1/3 -> C
+    detector A: efficiency 52%, false clicks 1e-6
+    detector B: efficiency 52%, false clicks 1e-6
+    detector C: efficiency 52%, false clicks 1e-6
+  """
+
+test "plan names the layout that needs the fewest pulses" with scenarios {
+  expect run_on(faint_lab, "plan lab heralded laser") == prints("""
+    Quickest at telling heralded from laser: three-way
+
+    Rank  Layout     Pulses
+    1     three-way  233194
+    2     two-way    267754
+    3     direct     1313111
+    """)
+}
+
+test "equal plans share a rank, and never comes last" with scenarios {
+  file = """
+    source one: P(1) = 1
+    source dark: P(0) = 1
+
+    layout blocked
+      input -> dump
+
+    layout whole
+      input -> A
+      detector A: efficiency 30%
+
+    layout noisy
+      input -> A
+      detector A: efficiency 50%, false clicks 30%
+
+    layout halves
+      input -> half
+      splitter half: 1/2 -> A, 1/2 -> B
+      detector A: efficiency 30%
+      detector B: efficiency 30%
+
+    layout perfect
+      input -> A
+      detector A: false clicks 1%
+    """
+  expect run_on(file, "plan lab one dark --risk 1e-3 --no-false-clicks") == prints("""
+    Quickest at telling one from dark: perfect
+
+    Rank  Layout   Pulses
+    1     perfect  1
+    2     noisy    18
+    3     whole    35
+    3     halves   35
+    5     blocked  never
+    """)
+}
+
+test "plan prints a number of pulses in full" with scenarios {
+  file = """
+    source a: P(0) = 0.5, P(1) = 0.5
+    source b: P(0) = 0.499999999999, P(1) = 0.500000000001
+
+    layout direct
+      input -> A
+      detector A
+    """
+  expect run_on(file, "plan lab a b --risk 5%") == prints("""
+    Quickest at telling a from b: direct
+
+    Rank  Layout  Pulses
+    1     direct  4605170185988091368035977
+    """)
+}
+
+test "plan says when no layout helps" with scenarios {
+  expect run_on(lab, "plan lab pairs pairs") == prints("""
+    No layout tells pairs from pairs
+
+    Rank  Layout  Pulses
+    1     direct  never
+    1     split   never
+    """)
+}
+
+test "layouts that need as many pulses tie, though their overlaps differ" with scenarios {
+  expect run_on(lab, "plan lab single pairs --risk 1% --risk 49.9%").stdout.lines()[0]
+    == "Quickest at telling single from pairs: direct, split (a tie)"
+}
+
+test "a risk that isn't above 0 and below 1/2 exits with 2" with scenarios {
+  outcome = run_on(lab, "plan lab single pairs --risk {each("0", "1/2", "50%", "1", "-1%", "low")}")
+  expect (outcome.exit_code, outcome.stdout) == (2, "")
+  expect outcome.stderr.contains("--risk must be a chance above 0 and below 1/2")
+}
+
+test "plan refuses an unknown source" with scenarios {
+  expect run_on(lab, each("plan lab single laser", "plan lab laser single"))
+    == refuses(1, "lab: there's no source laser. The file has single, pairs")
+}
+
+type Percent = Int where 1 <= it <= 49
+
+test "plan agrees with dealing out the photons" (trees: [Tree; 3], a: Lamp, b: Lamp, risk: Percent)
+    with scenarios {
+  var file = a.written("a") + b.written("b")
+  for at, tree in trees { file += tree.written("{at}") }
+  output = run_on(file, "plan lab a b --risk {risk}%").stdout
+  rows = rows_of(output, 1)
+  cells = exact_column(rows.map(row => copy row[1..]))
+
+  for at, tree in trees {
+    (first, second) = (tree.patterns(a), tree.patterns(b))
+    cell = cells.get("{at}") else panic("layout {at} was left out")
+    if first == second {
+      expect cell == "never"
+    } else {
+      expect Nat.parse_decimal(cell) is some(pulses)
+        and long_run.is_fewest(pulses, first, second, model.ratio(risk, 100))
+    }
+  }
+
+  // Padded with zeros, numbers sort as text, and before "never".
+  keys = cells
+    .map((layout, cell) => (if cell == "never" { cell } else { cell.pad_start(99, '0') }, layout))
+    .sorted()
+  expect rows.map(row => "{row[0]} {row[1]}")
+    == keys.map(own => "{1 + keys.count(other => other.0 < own.0)} {own.1}")
+
+  winners = rows.filter(row => row[0] == "1").map(row => row[1])
+  expect output.lines()[0]
+    == if keys[0].0 == "never" {
+      "No layout tells a from b"
+    } else {
+      "Quickest at telling a from b: {winners.join(", ")}{if winners.size > 1 { " (a tie)" } else { "" }}"
+    }
 }

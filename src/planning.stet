@@ -1,21 +1,60 @@
-// Works out how many pulses it takes to tell two sources apart.
+// Ranks layouts by how many pulses it takes to tell two sources apart.
 import big { Nat }
 import ./clicks { Prediction }
 import ./fraction { Fraction, floor_quotient }
+import ./layout { Layout }
 import ./logarithm
 import ./ranking
+import ./source { Source }
 
 // The chance of naming the wrong source that's accepted. A coin toss would meet a risk of 1/2.
 pub type Risk { pub readonly chance: Fraction }
   claim 0 < 2 * @chance.numerator.value() < @chance.denominator.value()
 
-pub fn Risk.read(text: Str) -> Risk? {
-  chance = try fraction.parse(text.trim())
-  if chance.is_zero() or chance.numerator.add(chance.numerator).compare(chance.denominator) >= 0 {
-    return none
-  }
+pub Risk is Shown {
+  fn text(self) -> Text { @chance.exact() }
+}
 
-  Risk { chance }
+pub Risk is FromText {
+  misfit = "must be a chance above 0 and below 1/2, such as 1%"
+
+  fn read(text: Str) -> Risk? {
+    chance = try fraction.parse(text.trim())
+    if chance.is_zero() or chance.numerator.add(chance.numerator).compare(chance.denominator) >= 0 {
+      return none
+    }
+
+    Risk { chance }
+  }
+}
+
+pub fn usual_risk() -> Risk { Risk.read("1%") else panic("1% is a risk") }
+
+// `pulses` is none if no run is long enough.
+pub data Plan { layout: Text, pulses: Nat? }
+
+pub fn Plan.is_quicker_than(self, other: Plan) -> Bool {
+  pulses = @pulses else return false
+  others = other.pulses else return true
+  pulses.compare(others) < 0
+}
+
+// The quickest come first, and those that tie keep their order.
+pub fn plan(layouts: [Layout], first: Source, second: Source, risk: Risk) -> List<Plan> {
+  var plans = layouts.map(layout => plan_for(layout, first, second, risk))
+  plans.sort_with((a, b) => a.is_quicker_than(b))
+  plans
+}
+
+fn plan_for(layout: Layout, first: Source, second: Source, risk: Risk) -> Plan {
+  optics = layout.optics()
+  pulses = pulses_needed(clicks.predict(first, optics), clicks.predict(second, optics), risk)
+  Plan { layout: layout.name, pulses }
+}
+
+// Layouts that tie share a rank, and the next rank counts them all. `plans` has the quickest first.
+pub fn rank_among(plans: [Plan], own: Plan) -> Int {
+  1 + plans.partition_point(other => other.is_quicker_than(own))
 }
 
 // The smallest n for which overlap^n / 2 is at most the risk, or none if no run is long enough.

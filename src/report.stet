@@ -5,6 +5,7 @@ import ./clicks { Prediction }
 import ./coincidence
 import ./fraction { Fraction }
 import ./optics { Detector }
+import ./planning { Plan }
 import ./ranking { Score }
 
 // Every pattern, with the chance that just those detectors click.
@@ -64,15 +65,28 @@ pub fn ranks(scores: [Score], first: Str, second: Str) -> Text {
     rows.push(["{rank}", score.layout, guess, difference.rounded(), difference.exact()])
   }
 
-  "{verdict(scores, first, second)}\n\n{unicode.format_table(rows, [])}"
+  best = scores[0].difference
+  winners = scores.filter(score => not best.is_zero() and score.difference.is_same_as(best))
+  heading = winners_line("Best", winners.map(score => score.layout), first, second)
+  "{heading}\n\n{unicode.format_table(rows, [])}"
 }
 
-fn verdict(scores: [Score], first: Str, second: Str) -> Text {
-  best = scores[0].difference
-  if best.is_zero() { return "No layout tells {first} from {second}" }
-  winners = scores.filter(score => score.difference.is_same_as(best)).map(score => score.layout)
+// `ranked` has the quickest first. Layouts that tie share a rank.
+pub fn plans(ranked: [Plan], first: Str, second: Str) -> Text {
+  var rows: List<List<Text>> = [["Rank", "Layout", "Pulses"]], winners = List<Text>()
+  for plan in ranked {
+    rank = planning.rank_among(ranked, plan)
+    rows.push(["{rank}", plan.layout, plan.pulses?.decimal() else "never"])
+    if rank == 1 and plan.pulses is not none { winners.push(plan.layout) }
+  }
+
+  "{winners_line("Quickest", winners, first, second)}\n\n{unicode.format_table(rows, [])}"
+}
+
+fn winners_line(title: Str, winners: [Text], first: Str, second: Str) -> Text {
+  if winners.is_empty() { return "No layout tells {first} from {second}" }
   tie = if winners.size > 1 { " (a tie)" } else { "" }
-  "Best at telling {first} from {second}: {winners.join(", ")}{tie}"
+  "{title} at telling {first} from {second}: {winners.join(", ")}{tie}"
 }
 
 fn row(label: Str, chance: Fraction) -> List<Text> { [label, chance.rounded(), chance.exact()] }
