@@ -2,6 +2,8 @@
 import big { Nat, power }
 import ./clicks { Prediction, click_count }
 
+part proofs/separating
+
 // Whether every detector in the group clicks in the pattern. Groups are numbered as patterns are.
 pub spec fn all_click(group: Int, pattern: Int) -> Bool {
   group <= 0 or (group % 2 <= pattern % 2 and all_click(group / 2, pattern / 2))
@@ -9,6 +11,8 @@ pub spec fn all_click(group: Int, pattern: Int) -> Bool {
 
 // The total weight of the patterns before `end` in which the whole group clicks.
 pub spec fn together(weights: [Nat], group: Int, end: Int) -> Int {
+  claim result >= 0
+
   if not (0 < end <= weights.size) { return 0 }
   together(weights, group, end - 1)
     + if all_click(group, end - 1) { weights[end - 1].value() } else { 0 }
@@ -72,6 +76,68 @@ proof fn halves_add_up(weights: [Nat], silent: [Nat], clicked: [Nat], group: Int
       + if group % 2 == 0 { together(silent, group / 2, end) } else { 0 }
 
   if end > 0 { halves_add_up(weights, silent, clicked, group, end - 1) }
+}
+
+// Whether coincidence counters would read `groups` after a run with these counts of each pattern.
+pub spec fn are_counted_as(patterns: [Nat], groups: [Nat]) -> Bool {
+  patterns.size == groups.size
+    and every group, count in groups { count.value() == together(patterns, group, patterns.size) }
+}
+
+// Undoes `add_up_groups`: how often each pattern was seen, given how often each group clicked
+// whatever the others did. It's none if some pattern's count would be negative.
+pub fn separate_groups(groups: [Nat], detector_count: Size) -> List<Nat>? {
+  proved require groups.size == power(2, detector_count)
+  claim if result is some(patterns) { are_counted_as(patterns, groups) }
+
+  // Any run that gives these counts is found, so there's at most one.
+  claim every run: List<Nat> {
+    if are_counted_as(run, groups) { result is some(patterns) and are_equal(patterns, run) }
+  }
+
+  if detector_count == 0 { return copy groups }
+
+  half = groups.size / 2
+  var if_silent = List<Nat>(), if_clicked = List<Nat>()
+  for rest in 0..half {
+    invariant if_silent.size == rest and if_clicked.size == rest
+    invariant are_halves(if_silent, if_clicked, groups)
+
+    prove every run: List<Nat> {
+      if are_counted_as(run, groups) { groups[2 * rest].value() >= groups[2 * rest + 1].value() }
+    } by {
+      if are_counted_as(run, groups) { halves_are_counted(run, groups, rest) }
+    }
+
+    if_silent.push(try groups[2 * rest].checked_sub(groups[2 * rest + 1]))
+    if_clicked.push(groups[2 * rest + 1])
+  }
+
+  prove every run: List<Nat> {
+    if are_counted_as(run, groups) {
+      are_counted_as(half_of(run, 0), if_silent) and are_counted_as(half_of(run, 1), if_clicked)
+    }
+  } by {
+    if are_counted_as(run, groups) { both_are_counted(run, groups, if_silent, if_clicked) }
+  }
+
+  silent = try separate_groups(if_silent, detector_count - 1)
+  clicked = try separate_groups(if_clicked, detector_count - 1)
+  patterns = List.filled_by(groups.size, pattern => {
+    if pattern % 2 == 0 { silent[pattern / 2] } else { clicked[pattern / 2] }
+  })
+
+  prove every group, count in groups {
+    count.value() == together(patterns, group, patterns.size)
+  } by {
+    halves_add_up(patterns, silent, clicked, group, half)
+  }
+
+  patterns
+}
+
+pub spec fn are_equal(left: [Nat], right: [Nat]) -> Bool {
+  left.size == right.size and every at, count in left { count.value() == right[at].value() }
 }
 
 // Item n is the weight of the pulses in which exactly n detectors click.
