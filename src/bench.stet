@@ -13,7 +13,7 @@ data Draft { name: Text, line: Int, parts: List<Part> }
 // Fails with a Mistake if anything is wrong, even in a layout that the command won't use.
 pub fn parse(contents: [u8]) -> Bench {
   var sources = Map<Text, Source>(), drafts = List<Draft>(), layout_names = Set<Text>()
-  for index, content in decode(contents).trim_prefix("\u{feff}").lines() {
+  for index, content in decode(contents).lines() {
     line = index + 1
     said = statement.parse(content, line) else continue
     match take said {
@@ -42,9 +42,11 @@ pub fn parse(contents: [u8]) -> Bench {
   Bench { sources, layouts: drafts.map(draft => draft.finish()) }
 }
 
-// Returns the file's text with LF at the end of each line, where it may have CR LF or a lone CR.
-fn decode(contents: [u8]) -> Text {
-  bytes = contents.replace("\r\n", "\n").replace("\r", "\n")
+// Returns the file's text with LF at the end of each line, where it may have CR LF or a lone CR,
+// and without a byte-order mark.
+pub fn decode(contents: [u8]) -> Text {
+  unmarked = contents.strip_prefix("\u{feff}") else contents
+  bytes = unmarked.replace("\r\n", "\n").replace("\r", "\n")
   if bytes.find_invalid_utf8() is some(at) {
     line = bytes[..at].count(byte => byte == '\n') + 1
     fail Mistake { line, message: "this line isn't UTF-8 text. Save the file as UTF-8" }

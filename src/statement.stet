@@ -35,7 +35,7 @@ pub fn parse(text: Str, line: Int) -> Statement? {
 
 // A # that might be part of a name, as in APD#2 or APD #2, is refused, since the line would often
 // make sense without what follows it.
-fn without_comment(text: Str, line: Int) -> Str {
+pub fn without_comment(text: Str, line: Int) -> Str {
   // Nothing is dropped but a comment, and no comment is kept.
   claim if succeeds { text.starts_with(result) and not result.has('#') }
   claim if succeeds {
@@ -80,7 +80,7 @@ fn form_of(head: Str) -> Str {
   }
 }
 
-fn expected(wanted: Str, found: Str, line: Int) -> Mistake {
+pub fn expected(wanted: Str, found: Str, line: Int) -> Mistake {
   shown = if found.is_empty() { "nothing" } else { "`{found}`" }
   Mistake { line, message: "expected {wanted}, but found {shown}" }
 }
