@@ -56,7 +56,7 @@ pub spec fn sum_of(fractions: [Fraction]) -> Ratio {
 }
 
 // How many digits `rounded` shows, not counting leading zeros.
-const significant_digits = 6
+pub const significant_digits = 6
 
 pub fn Fraction.new(numerator: Nat, denominator: Nat) -> Fraction {
   require not denominator.is_zero()
@@ -246,6 +246,17 @@ pub fn rounded_quotient(numerator: Nat, denominator: Nat) -> Text {
   kept = "{(leading + 5) / 10}"  // 9999995 carries, and so keeps one digit more.
   exponent = digits.size - places - 1 + (kept.size - significant_digits)
   place_point(without_trailing_zeros(kept), exponent)
+}
+
+// Writes digits that are already rounded as `rounded` would, though the exponent may be of any
+// size.
+pub fn written_decimal(digits: Str, exponent: Nat) -> Text {
+  kept = without_trailing_zeros(digits)
+  if exponent.to_u64() is some(small) and small < significant_digits {
+    return place_point(kept, Int(small))
+  }
+
+  "{place_point(kept, 0)}e{exponent}"
 }
 
 fn without_trailing_zeros(digits: Str) -> Str {
