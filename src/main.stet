@@ -4,6 +4,8 @@ import io
 import system
 import ./bench { Bench }
 import ./clicks { Prediction }
+import ./counts { NoLength, Run }
+import ./judging
 import ./layout { Layout }
 import ./mistake { Mistake }
 import ./optics { Detector, has_no_false_clicks }
@@ -25,6 +27,8 @@ type Command =
   | rank(file: cli.File, source: Text, other_source: Text)
   // find the layout that tells two sources apart in the fewest pulses
   | plan(file: cli.File, source: Text, other_source: Text, Tolerance)
+  // say which of two sources a run's counts favor
+  | judge(file: cli.File, source: Text, other_source: Text, counts: cli.File, Setup)
 
 data Choice {
   layout: Text?,  // show only this layout
@@ -35,12 +39,20 @@ data Tolerance {
   risk: Risk = planning.usual_risk(),  // the chance of naming the wrong source that you accept
 }
 
+data Setup {
+  layout: Text,  // the layout on which the run was counted
+}
+
 Options is cli.Cli { command as "COMMAND" }
 Choice is cli.Cli { layout as "-l --layout NAME", source as "-s --source NAME" }
 Tolerance is cli.Cli { risk as "--risk R" }
+Setup is cli.Cli { layout as "-l --layout NAME" }
 
 // The command needs a source or a layout that the file doesn't have.
 data Missing { message: Text }
+
+// The message begins with the name of the file of counts, where other failures are the bench's.
+data BadCounts { message: Text }
 
 fn missing(kind: Str, name: Str, known: [Text]) -> Missing {
   Missing { message: "there's no {kind} {name}. The file has {known.join(", ")}" }
@@ -51,6 +63,18 @@ fn read_bench(file: cli.File) -> Bench {
   if loaded.sources.is_empty() { fail Missing { message: "the file describes no source" } }
   if loaded.layouts.is_empty() { fail Missing { message: "the file describes no layout" } }
   loaded
+}
+
+fn read_counts(file: cli.File, detectors: [Detector]) -> Run {
+  contents = io.read(file.path())
+  counts.parse(contents, detectors) catch e {
+    message = match e {
+      Mistake(mistake) => "{file.text()}:{mistake.line}: {mistake.message}"
+      NoLength(_) => "{file.text()}: the counts need a line `(silence): N` or `(pulses): N`"
+    }
+
+    fail BadCounts { message }
+  }
 }
 
 fn source_named(loaded: Bench, name: Str) -> Source {
@@ -88,9 +112,20 @@ fn sections(loaded: Bench, choice: Choice, tables: fn([Detector], Prediction) ->
   parts.join("\n")
 }
 
+fn judgment(loaded: Bench, first: Str, second: Str, layout: Str, file: cli.File) -> Text {
+  (a, b) = (source_named(loaded, first), source_named(loaded, second))
+  optics = layout_named(loaded, layout).optics()
+  counted = read_counts(file, optics.detectors)
+  (from_a, from_b) = (clicks.predict(a, optics), clicks.predict(b, optics))
+  heading = report.verdict_line(judging.judge(counted, from_a, from_b), first, second)
+  columns: List<(Text, Prediction)> = [(first, from_a), (second, from_b)]
+  "{heading}\n\n{report.seen_and_expected(optics.detectors, counted, columns)}"
+}
+
 fn Command.file(self) -> cli.File {
   match self {
-    :patterns(file, _) | :coincidences(file, _) | :rank(file, _, _) | :plan(file, _, _, _) => file
+    :patterns(file, _) | :coincidences(file, _) | :rank(file, _, _) => file
+    :plan(file, _, _, _) | :judge(file, _, _, _, _) => file
   }
 }
 
@@ -119,6 +154,7 @@ fn run(options: Options) -> Text {
       (a, b) = (source_named(loaded, first), source_named(loaded, second))
       report.plans(planning.plan(loaded.layouts, a, b, tolerance.risk), first, second)
     }
+    :judge(_, first, second, file, setup) => judgment(loaded, first, second, setup.layout, file)
   }
 }
 
@@ -133,6 +169,7 @@ fn main() -> u8 {
     return match e {
       Mistake(mistake) => complain(1, "{file}:{mistake.line}: {mistake.message}")
       Missing(absent) => complain(1, "{file}: {absent.message}")
+      BadCounts(bad) => complain(1, bad.message)
       io.Error(error) => complain(2, "{error.unquoted()}")
     }
   }

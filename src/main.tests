@@ -19,10 +19,10 @@ const lab = """
     detector B: efficiency 1/2
   """
 
-// Runs a command beside a file called lab.
-fn run_on(contents: [u8], arguments: Str) -> CommandResult {
+// Runs a command beside a file called lab, and counts in one called run.
+fn run_on(contents: [u8], arguments: Str, counted: [u8] = "(pulses): 9\nA: 4") -> CommandResult {
   var outcome = CommandResult {}
-  scenarios.run(main, autostart: false, files: [("lab", contents)], () => {
+  scenarios.run(main, autostart: false, files: [("lab", contents), ("run", counted)], () => {
     outcome = run_command(arguments)
   })
 
@@ -360,8 +360,13 @@ test "rank agrees with dealing out the photons" (trees: [Tree; 3], a: Lamp, b: L
 }
 
 test "--no-false-clicks is the same as a file without any" with scenarios {
-  command =
-    each("patterns lab", "coincidences lab", "rank lab single pairs", "plan lab single pairs")
+  command = each(
+    "patterns lab",
+    "coincidences lab",
+    "rank lab single pairs",
+    "plan lab single pairs",
+    "judge lab single pairs run -l split",
+  )
   turned_off = run_on(lab, "{command} --no-false-clicks")
   expect turned_off.exit_code == 0
   expect turned_off == run_on(lab.replace(", false clicks 10%", ""), command)
@@ -388,6 +393,7 @@ fn run_beside_lab(layout: Str, command: u8) -> CommandResult {
     "coincidences lab",
     "rank lab single pairs",
     "plan lab single pairs",
+    "judge lab single pairs run -l direct",
   ]
   run_on(layout + lab, commands[Int(command) % commands.size])
 }
@@ -731,4 +737,134 @@ test "plan agrees with dealing out the photons" (trees: [Tree; 3], a: Lamp, b: L
     } else {
       "Quickest at telling a from b: {winners.join(", ")}{if winners.size > 1 { " (a tie)" } else { "" }}"
     }
+}
+
+fn judge_on(contents: [u8], counted: [u8], arguments: Str) -> CommandResult {
+  run_on(contents, "judge lab {arguments}", counted)
+}
+
+test "judge names the likelier source, and sets the counts beside what each would give"
+    with scenarios {
+  counted =
+    "# Tuesday's run\r\nB+A: 1\r\nA: 1702  # the upper arm\r\n\r\nB: 1664\r\n(silence): 296633\r\n"
+  expect judge_on(faint_lab, counted, "laser heralded run --layout two-way") == prints("""
+    The counts favor heralded, by 329.313 to 1
+
+    Only these click  Seen    Expected from laser  Expected from heralded
+    (silence)         296633  296554               296700
+    A                 1702    1717.85              1650.02
+    B                 1664    1717.85              1650.02
+    A + B             1       9.90313              0.1848
+    """)
+}
+
+test "judge weighs a trillion pulses from coincidence counters" with scenarios {
+  counted = """
+    (pulses): 1000000000000
+    A: 3635412077
+    B: 3635298140
+    C: 3635371569
+    A + B: 13160212
+    A + C: 13154870
+    B + C: 13158033
+    A + B + C: 31276
+    """
+  expect judge_on(faint_lab, counted, "heralded laser run --layout three-way") == prints("""
+    The counts favor laser, by 7.71878e55064918 to 1
+
+    Only these click  Seen          Expected from heralded  Expected from laser
+    (silence)         989133360053  9.89598e11              9.89137e11
+    A                 3609128271    3.46705e9               3.60801e9
+    B                 3609011171    3.46705e9               3.60801e9
+    C                 3609089942    3.46705e9               3.60801e9
+    A + B             13128936      247288                  1.31042e7
+    A + C             13123594      247288                  1.31042e7
+    B + C             13126757      247288                  1.31042e7
+    A + B + C         31276         0.731466                31285.5
+    """)
+}
+
+const twin_lab = """
+  source single: P(1) = 1
+  source twin: P(2) = 1
+
+  layout two-way
+    input -> half
+    splitter half: 1/2 -> A, 1/2 -> B
+    detector A: efficiency 60%, false clicks 1e-3
+    detector B: efficiency 60%, false clicks 1e-3
+  """
+
+test "with false clicks off, one coincidence rules out single photons" with scenarios {
+  counted = "(silence): 40\nA: 59\nA + B: 1\n"
+  expect judge_on(twin_lab, counted, "single twin run --layout two-way --no-false-clicks")
+    == prints("""
+      The counts rule out single
+
+      Only these click  Seen  Expected from single  Expected from twin
+      (silence)         40    40                    16
+      A                 59    30                    33
+      B                 0     30                    33
+      A + B             1     0                     18
+      """)
+}
+
+test "counts that are as likely from either source favor neither" with scenarios {
+  file = """
+    source low: P(0) = 2/3, P(1) = 1/3
+    source high: P(0) = 1/3, P(1) = 2/3
+
+    layout direct
+      input -> A
+      detector A
+    """
+  counted = "(pulses): 2000000000\nA: 1000000000\n"
+  expect judge_on(file, counted, "low high run --layout direct") == prints("""
+    The counts favor neither source
+
+    Only these click  Seen        Expected from low  Expected from high
+    (silence)         1000000000  1.33333e9          6.66667e8
+    A                 1000000000  6.66667e8          1.33333e9
+    """)
+}
+
+test "counts that no run could give are refused at their (pulses)" with scenarios {
+  counted = "A: 70\nB: 60\n(pulses): 100\nA + B: 20\n"
+  message = "run:3: no run could give these counts. With (pulses), a line counts every pulse in "
+    + "which at least its detectors clicked, and a group that isn't listed counts 0"
+  expect judge_on(twin_lab, counted, "single twin run --layout two-way") == refuses(1, message)
+}
+
+test "judge's refusals name the file that's at fault" with scenarios {
+  (extra, arguments, exit_code, message) = each(
+    ("", "single pairs run -l direct", 1, "run:1: there's no detector B. The layout has A"),
+    (
+      "",
+      "single pairs run -l split",
+      1,
+      "run: the counts need a line `(silence): N` or `(pulses): N`",
+    ),
+    ("", "single pairs other -l split", 2, "other: no such file or folder"),
+    ("", "laser pairs run -l split", 1, "lab: there's no source laser. The file has single, pairs"),
+    (
+      "",
+      "single laser run -l split",
+      1,
+      "lab: there's no source laser. The file has single, pairs",
+    ),
+    ("", "single pairs run -l ring", 1, "lab: there's no layout ring. The file has direct, split"),
+    ("\ndetector C#2", "single pairs run -l direct", 1, "lab:13: {stray_hash}"),
+  )
+
+  expect judge_on(lab + extra, "B: 1", arguments) == refuses(u8(exit_code), message)
+}
+
+test "judge needs a layout, even if the file has only one" with scenarios {
+  outcome = judge_on(twin_lab, "(pulses): 1", "single twin run")
+  expect (outcome.exit_code, outcome.stdout) == (2, "")
+  expect outcome.stderr.contains("--layout")
+}
+
+test "the last --layout counts" with scenarios {
+  expect judge_on(lab, "(pulses): 2\nB: 1", "single pairs run -l direct -l split").exit_code == 0
 }

@@ -3,7 +3,9 @@ import big { Nat }
 import unicode
 import ./clicks { Prediction }
 import ./coincidence
+import ./counts { Run }
 import ./fraction { Fraction }
+import ./judging { Verdict }
 import ./optics { Detector }
 import ./planning { Plan }
 import ./ranking { Score }
@@ -87,6 +89,33 @@ fn winners_line(title: Str, winners: [Text], first: Str, second: Str) -> Text {
   if winners.is_empty() { return "No layout tells {first} from {second}" }
   tie = if winners.size > 1 { " (a tie)" } else { "" }
   "{title} at telling {first} from {second}: {winners.join(", ")}{tie}"
+}
+
+pub fn verdict_line(verdict: Verdict, first: Str, second: Str) -> Text {
+  match verdict {
+    :rules_out_both => "The counts rule out both sources"
+    :rules_out(side) => "The counts rule out {if side is :first { first } else { second }}"
+    :favors_neither => "The counts favor neither source"
+    :favors(side, odds) =>
+      "The counts favor {if side is :first { first } else { second }}, by {odds.written()} to 1"
+  }
+}
+
+// How often each pattern was seen, and how often each of the named sources would give it.
+pub fn seen_and_expected(detectors: [Detector], run: Run, sources: [(Text, Prediction)]) -> Text {
+  var rows: List<List<Text>> = [["Only these click", "Seen"]]
+  for (name, _) in sources { rows[0].push("Expected from {name}") }
+  for pattern in reading_order(run.seen.size) {
+    var cells: List<Text> = [pattern_name(detectors, pattern), run.seen[pattern].decimal()]
+    for (_, prediction) in sources {
+      expected = prediction.weights[pattern].mul(run.pulses)
+      cells.push(fraction.rounded_quotient(expected, prediction.whole))
+    }
+
+    rows.push(cells)
+  }
+
+  unicode.format_table(rows, [])
 }
 
 fn row(label: Str, chance: Fraction) -> List<Text> { [label, chance.rounded(), chance.exact()] }
