@@ -1,4 +1,5 @@
 import ./helpers { number, optics_of, source_of }
+import ./planning { Risk }
 
 // What a perfect detector makes of a source that gives one photon with this chance.
 fn coin(chance: Str) -> Prediction {
@@ -73,4 +74,66 @@ test "odds agree with multiplying the chances out" (
 
   expect verdict("{a}/20", "{b}/20", "{silent}", "{clicked}")
     == if odds == "1" { "neither" } else { "{side} by {odds}" }
+}
+
+// Every way that the pulses can fall into the patterns, with its chance.
+fn all_runs(pulses: Int, chances: [F64]) -> Map<List<Int>, F64> {
+  var runs = Map<List<Int>, F64>.of_pairs([(List.filled(chances.size, 0), 1.0)])
+  for _ in 0..pulses {
+    var longer = Map<List<Int>, F64>()
+    for seen, so_far in runs {
+      for pattern, chance in chances {
+        if chance == 0.0 { continue }
+        var next = copy seen
+        next[pattern] += 1
+        longer.get_or_insert(next, 0.0) += so_far * chance
+      }
+    }
+
+    runs = longer
+  }
+
+  runs
+}
+
+// How often the planned run speaks against the source that gave it, if either is equally likely.
+fn chance_of_error(first: Prediction, second: Prediction, risk: Risk) -> F64 {
+  pulses = planning.pulses_needed(first, second, risk) else panic("the sources differ")
+  var total = 0.0
+  for truth in Side.all {
+    source = if truth is :first { first } else { second }
+    chances = source.weights.map(weight => float_of(weight) / float_of(source.whole))
+    for seen, chance in all_runs(Int(pulses.to_u64() else panic("the run is short")), chances) {
+      is_right = match judge(Run { seen: seen.map(helpers.nat), pulses }, first, second) {
+        :favors(side, _) => side == truth
+        :favors_neither => true
+        :rules_out(side) => side != truth
+        :rules_out_both => false
+      }
+
+      if not is_right { total += chance / 2.0 }
+    }
+  }
+
+  total
+}
+
+fn float_of(number: Nat) -> F64 { number.decimal().to_float() else panic("it's a number") }
+
+test "over every run as long as planned, the wrong source is favored no more often than the risk" {
+  (first, second, caught, false_clicks, percent) = each(
+    ("0 1", "1", "1/2", "0", 1),
+    ("0 1", "1", "1/2", "1/10", 1),
+    ("2/3 1/3", "1/3 2/3", "1", "0", 5),
+    ("1/10 9/10", "9/10 1/10", "1", "0", 31),
+    ("1/1000 999/1000", "999/1000 1/1000", "1", "0", 1),
+    ("0 1", "0 0 1", "1/2 1/2", "0", 1),
+    ("0 1", "1/2 0 1/2", "1/2 2/5", "1/100", 10),
+    ("0 1", "0 0 0 1", "1/3 1/3 1/4", "1/20", 15),
+  )
+
+  optics = optics_of(caught, false_clicks)
+  (a, b) = (clicks.predict(source_of(first), optics), clicks.predict(source_of(second), optics))
+  risk = Risk.read("{percent}%") else panic("it's a risk")
+  expect 0.0 < chance_of_error(a, b, risk) <= F64(percent) / 100.0
 }

@@ -36,3 +36,35 @@ pub fn is_fewest(pulses: Nat, first: Chances, second: Chances, risk: Ratio) -> B
   overlap_power(first, second, pulses).compare(limit) <= 0
     and overlap_power(first, second, fewer).compare(limit) > 0
 }
+
+// How often each set of detectors, and no other, clicked.
+pub type Seen = Map<List<Text>, Size>
+
+// What coincidence counters would have read, without the groups that they'd leave at 0.
+pub fn as_coincidences(seen: Seen) -> Seen {
+  var groups = Seen()
+  for group, _ in seen {
+    var total = 0
+    for fired, count in seen {
+      if group.all(name => fired.has(name)) { total += count }
+    }
+
+    if total > 0 { groups[group] = total }
+  }
+
+  groups
+}
+
+// The chance of the pulses, in some one order.
+pub data Likelihood { top: Nat, bottom: Nat }
+
+pub fn likelihood(chances: Chances, seen: Seen) -> Likelihood {
+  var top = Nat.from_u64(1), bottom = Nat.from_u64(1)
+  for fired, count in seen {
+    chance = chances.get(fired) else panic("every pattern has a chance")
+    top = top.mul(nat_of(chance.top).pow(count))
+    bottom = bottom.mul(nat_of(chance.bottom).pow(count))
+  }
+
+  Likelihood { top, bottom }
+}

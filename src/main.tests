@@ -1,6 +1,7 @@
 // These tests run the real main on a simulated machine.
 import big { Nat }
 import server/scenarios { CommandResult, run_command }
+import ./fraction
 import ./long_run
 import ./model { Lamp, Tree }
 
@@ -867,4 +868,94 @@ test "judge needs a layout, even if the file has only one" with scenarios {
 
 test "the last --layout counts" with scenarios {
   expect judge_on(lab, "(pulses): 2\nB: 1", "single pairs run -l direct -l split").exit_code == 0
+}
+
+// A line for each group, with its detectors in the opposite order to the bench's.
+fn count_lines(counted: long_run.Seen, key: Str) -> List<Text> {
+  counted.map(
+    (group, count) => "{if group.is_empty() { key } else { group.reversed().join("+") }}: {count}"
+  )
+}
+
+fn verdict_by_model(first: model.Chances, second: model.Chances, seen: long_run.Seen) -> Text {
+  (a, b) = (long_run.likelihood(first, seen), long_run.likelihood(second, seen))
+  if a.top.is_zero() and b.top.is_zero() { return "The counts rule out both sources" }
+  if a.top.is_zero() { return "The counts rule out a" }
+  if b.top.is_zero() { return "The counts rule out b" }
+
+  (for_a, for_b) = (a.top.mul(b.bottom), b.top.mul(a.bottom))
+  (name, odds) = if for_a.compare(for_b) > 0 {
+    ("a", fraction.rounded_quotient(for_a, for_b))
+  } else {
+    ("b", fraction.rounded_quotient(for_b, for_a))
+  }
+
+  if odds == "1" {
+    "The counts favor neither source"
+  } else {
+    "The counts favor {name}, by {odds} to 1"
+  }
+}
+
+test "judge agrees with dealing out the photons, with (silence) and with (pulses)" (
+  tree: Tree,
+  a: Lamp,
+  b: Lamp,
+  tallies: [u8; 7],
+) with scenarios {
+  // Any pattern may be seen, or else just those that a could give, which rules out fewer sources.
+  is_from_a = each(true, false)
+  (first, second) = (tree.patterns(a), tree.patterns(b))
+  var seen = long_run.Seen(), pulses = 0
+  for fired, chance in first {
+    count = if is_from_a and chance.top == 0 { 0 } else { (Int(tallies[seen.size % 7]) + 1) % 16 }
+    seen[fired] = count
+    pulses += count
+  }
+
+  if pulses == 0 { return }
+
+  file = a.written("a") + b.written("b") + tree.written("tree")
+  outcome = judge_on(file, count_lines(seen, "(silence)").join("\n"), "a b run -l tree")
+  coincidences = count_lines(long_run.as_coincidences(seen), "(pulses)")
+  expect judge_on(file, coincidences.join("\n"), "a b run -l tree") == outcome
+  expect outcome.stdout.lines()[0] == verdict_by_model(first, second, seen)
+
+  rows = rows_of(outcome.stdout, 1)
+  expect rows.map(row => row[0])
+    == rows_of(run_on(file, "patterns lab -s a").stdout, 1)[..seen.size].map(row => row[0])
+  for row in rows {
+    fired = row[0].split_text(" + ").map(name => "{name}").filter(name => name != "(silence)")
+    expect row[1].to_int() == seen.get(fired)
+    for (cell, chances) in [(row[2], first), (row[3], second)] {
+      expect chances.get(fired) is some(chance)
+        and is_rounded(cell, chance.to_float() * F64(pulses))
+    }
+  }
+}
+
+test "a wrong line anywhere in the counts is refused, whatever the comments and line ends" (
+  mixture: [LineEnd; 7],
+  remark: Remark,
+  place: u8,
+) with scenarios {
+  key = each("(silence): 9", "(pulses): 20")
+  plain: List<Text> = ["A: 5", "", key, "B: 4", "#B: 3", "B + A: 2"]
+  var lines = plain.map(line => "{line}{remark.opening}A: 1")
+  expected = judge_on(lab, plain.join("\n"), "single pairs run -l split")
+  expect expected.exit_code == 0
+  expect judge_on(lab, saved_with(lines, mixture), "single pairs run -l split") == expected
+
+  (wrong, message) = each(
+    ("half: 1", "there's no detector half. The layout has A, B"),
+    ("B + A + B: 1", "B is on this line twice"),
+    ("A: 1#2", stray_hash),
+    ("# ?", not_utf8),
+  )
+
+  at = Int(place) % (lines.size + 1)
+  lines.insert(at, wrong)
+  counted = saved_with(lines, mixture).bytes.replace("?", [0xb5])
+  expect judge_on(lab, counted, "single pairs run -l split")
+    == refuses(1, "run:{at + 1}: {message}")
 }
