@@ -1,7 +1,8 @@
 // Reads the counts of one run. README.md describes the format.
 import big { Nat, power }
 import ./bench
-import ./coincidence
+import ./clicks { total }
+import ./coincidence { are_counted_as, are_equal }
 import ./mistake { Mistake }
 import ./optics { Detector }
 import ./statement
@@ -30,8 +31,30 @@ pub fn parse(contents: [u8], detectors: [Detector]) -> Run {
   run_of(listed, detectors.size, key.kind, key.line)
 }
 
+// Whether a run with these counts of each pattern would be written down as `listed`.
+spec fn is_written_as(seen: [Nat], kind: Kind, listed: [Nat]) -> Bool {
+  match kind {
+    :silence => are_equal(seen, listed)
+    :pulses => are_counted_as(seen, listed)
+  }
+}
+
 fn run_of(listed: [Nat], detector_count: Size, kind: Kind, line: Int) -> Run {
   proved require listed.size == power(2, detector_count)
+
+  // Counts are accepted only if a run of one pulse or more gives them.
+  claim if succeeds {
+    is_written_as(result.seen, kind, listed)
+      and result.pulses.value() == total(result.seen)
+      and result.pulses.value() > 0
+  }
+
+  // Every such run is read back as it was, whichever way it's written.
+  claim every run: List<Nat> {
+    if is_written_as(run, kind, listed) and total(run) > 0 {
+      succeeds and are_equal(result.seen, run)
+    }
+  }
 
   seen = match kind {
     :silence => copy listed

@@ -14,8 +14,17 @@ pub data Odds { digits: Int, exponent: Nat }
 // The digits of 1.00000.
 const unit = 10.pow(significant_digits - 1)
 
+// A pattern was seen that this source never gives.
+pub spec fn contradicts(run: Run, prediction: Prediction) -> Bool {
+  any pattern in 0..min(run.seen.size, prediction.weights.size) {
+    run.seen[pattern].value() > 0 and prediction.weights[pattern].value() == 0
+  }
+}
+
 pub fn judge(run: Run, first: Prediction, second: Prediction) -> Verdict {
   require run.seen.size == first.weights.size and run.seen.size == second.weights.size
+  claim (result is :rules_out_both | :rules_out(:first)) == contradicts(run, first)
+  claim (result is :rules_out_both | :rules_out(:second)) == contradicts(run, second)
 
   match (is_ruled_out(run, first), is_ruled_out(run, second)) {
     (true, true) => :rules_out_both
@@ -26,6 +35,9 @@ pub fn judge(run: Run, first: Prediction, second: Prediction) -> Verdict {
 }
 
 fn is_ruled_out(run: Run, prediction: Prediction) -> Bool {
+  proved require run.seen.size == prediction.weights.size
+  claim result == contradicts(run, prediction)
+
   for pattern, count in run.seen {
     if not count.is_zero() and prediction.weights[pattern].is_zero() { return true }
   }

@@ -33,28 +33,91 @@ pub fn usual_risk() -> Risk { Risk.read("1%") else panic("1% is a risk") }
 // `pulses` is none if no run is long enough.
 pub data Plan { layout: Text, pulses: Nat? }
 
-pub fn Plan.is_quicker_than(self, other: Plan) -> Bool {
+pub spec fn Plan.needs_fewer_than(self, other: Plan) -> Bool {
+  match (@pulses, other.pulses) {
+    (some(own), some(others)) => own.value() < others.value()
+    (some(_), none) => true
+    (none, _) => false
+  }
+}
+
+pub spec fn is_quickest_first(plans: [Plan]) -> Bool {
+  every later in 0..plans.size {
+    every earlier in 0..later { not plans[later].needs_fewer_than(plans[earlier]) }
+  }
+}
+
+fn Plan.is_quicker_than(self, other: Plan) -> Bool {
+  claim result == @needs_fewer_than(other)
+
   pulses = @pulses else return false
   others = other.pulses else return true
   pulses.compare(others) < 0
 }
 
+// A layout's plan is for the two sources' patterns on that layout.
+pub spec fn is_plan_of(
+  plan: Plan,
+  layout: Layout,
+  first: Source,
+  second: Source,
+  risk: Risk,
+) -> Bool {
+  opaque
+  spec (a, b) = (clicks.predict(first, layout.optics()), clicks.predict(second, layout.optics()))
+  plan.layout == layout.name and plan.pulses == pulses_needed(a, b, risk)
+}
+
 // The quickest come first, and those that tie keep their order.
 pub fn plan(layouts: [Layout], first: Source, second: Source, risk: Risk) -> List<Plan> {
+  // No layout is left out, or ranked above one that needs fewer pulses.
+  claim result.size == layouts.size
+  claim is_quickest_first(result)
+
+  // Each layout has its own plan, and there are no others.
+  claim every layout in layouts {
+    any own in result { is_plan_of(own, layout, first, second, risk) }
+  }
+
+  claim every own in result {
+    any layout in layouts { is_plan_of(own, layout, first, second, risk) }
+  }
+
   var plans = layouts.map(layout => plan_for(layout, first, second, risk))
   plans.sort_with((a, b) => a.is_quicker_than(b))
   plans
 }
 
 fn plan_for(layout: Layout, first: Source, second: Source, risk: Risk) -> Plan {
+  claim is_plan_of(result, layout, first, second, risk)
+
   optics = layout.optics()
   pulses = pulses_needed(clicks.predict(first, optics), clicks.predict(second, optics), risk)
   Plan { layout: layout.name, pulses }
 }
 
-// Layouts that tie share a rank, and the next rank counts them all. `plans` has the quickest first.
+// Layouts that tie share a rank, and the next rank counts them all.
 pub fn rank_among(plans: [Plan], own: Plan) -> Int {
+  proved require is_quickest_first(plans)
+  claim result == 1 + plans.count(other => other.needs_fewer_than(own))
+
   1 + plans.partition_point(other => other.is_quicker_than(own))
+}
+
+// The two give each of the patterns before `end` exactly the same chance.
+pub spec fn look_alike(first: Prediction, second: Prediction, end: Int) -> Bool {
+  every pattern in 0..min(end, min(first.weights.size, second.weights.size)) {
+    first.weights[pattern].value() * second.whole.value()
+      == second.weights[pattern].value() * first.whole.value()
+  }
+}
+
+proof fn no_gap_is_alike(first: Prediction, second: Prediction, end: Int) {
+  require 0 <= end <= first.weights.size, first.weights.size == second.weights.size
+  claim ranking.total_gap(first, second, end) >= 0
+  claim (ranking.total_gap(first, second, end) == 0) == look_alike(first, second, end)
+
+  if end > 0 { no_gap_is_alike(first, second, end - 1) }
 }
 
 // The smallest n for which overlap^n / 2 is at most the risk, or none if no run is long enough.
@@ -62,8 +125,10 @@ pub fn rank_among(plans: [Plan], own: Plan) -> Int {
 // than 1e-20 of a pulse in all, so n is never too few, and one too many only at a boundary.
 pub fn pulses_needed(first: Prediction, second: Prediction, risk: Risk) -> Nat? {
   require first.weights.size == second.weights.size
+  claim (result is none) == look_alike(first, second, first.weights.size)
 
   apart = ranking.difference(first, second)
+  proof no_gap_is_alike(first, second, first.weights.size)
   if apart.is_zero() { return none }
 
   // ln(1 / overlap) is at least apart^2 / 2, and so at least 2^-scale. Dividing by it magnifies an

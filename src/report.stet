@@ -73,8 +73,10 @@ pub fn ranks(scores: [Score], first: Str, second: Str) -> Text {
   "{heading}\n\n{unicode.format_table(rows, [])}"
 }
 
-// `ranked` has the quickest first. Layouts that tie share a rank.
+// Layouts that tie share a rank.
 pub fn plans(ranked: [Plan], first: Str, second: Str) -> Text {
+  proved require planning.is_quickest_first(ranked)
+
   var rows: List<List<Text>> = [["Rank", "Layout", "Pulses"]], winners = List<Text>()
   for plan in ranked {
     rank = planning.rank_among(ranked, plan)
