@@ -101,6 +101,8 @@ pub fn separate_groups(groups: [Nat], detector_count: Size) -> List<Nat>? {
   var if_silent = List<Nat>(), if_clicked = List<Nat>()
   for rest in 0..half {
     invariant if_silent.size == rest and if_clicked.size == rest
+
+    // A group without the first detector also counts the pulses in which that one clicked.
     invariant are_halves(if_silent, if_clicked, groups)
 
     prove every run: List<Nat> {

@@ -142,6 +142,11 @@ fn run(options: Options) -> Text {
     for edit layout in loaded.layouts { layout.turn_off_false_clicks() }
   }
 
+  // Every command takes its layouts from here.
+  prove if options.no_false_clicks {
+    every layout in loaded.layouts { layout.false_clicks_are_off() }
+  }
+
   match options.command {
     :patterns(_, choice) => sections(loaded, choice, report.patterns)
     :coincidences(_, choice) => sections(loaded, choice, report.coincidences)
