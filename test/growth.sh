@@ -53,6 +53,7 @@ for kind in sources filters beams better-layouts worse-layouts tied-layouts; do
   bench "$kind" "$long" > long
   expect_proportion "$kind" patterns
   expect_proportion "$kind" rank 'on off'
+  expect_proportion "$kind" plan 'on off'
 done
 
 exit "$failed"

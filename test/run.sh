@@ -36,6 +36,40 @@ expect_line '16 1.13423e-6 638512875/562949953421312'
 expect_exit 0 rank wide single sixteen
 expect_line '1 wide 1 1 1152921504606846975/1152921504606846976'
 
+# Their overlap is 2^-30, so it takes twelve pulses to come under 2e-100.
+expect_exit 0 plan wide single sixteen --risk 1e-100
+expect_line '1 wide 12'
+
+# A trillion pulses or so, in which each of the 65,536 patterns is seen 2^24 times.
+awk 'BEGIN {
+  for (group = 0; group < 65536; group++) {
+    label = ""
+    count = 2 ^ 40
+    for (n = 0; n < 16; n++) {
+      if (int(group / 2 ^ n) % 2) { label = label "+p" n + 16; count /= 2 }
+    }
+    printf "%s: %.0f\n", group ? substr(label, 2) : "(pulses)", count > "at-least"
+    printf "%s: %.0f\n", group ? substr(label, 2) : "(silence)", 2 ^ 24 > "only"
+  }
+}'
+
+# The limit is on seconds of CPU, so a busy machine doesn't count against it.
+sed 's/^detector.*/&: false clicks 1\/2/' wide > noisy
+printf 'source dark: P(0) = 1\nsource dim: P(0) = 1/2, P(1) = 1/2\n' >> noisy
+(ulimit -t 10; expect_exit 0 judge noisy dim dark only --layout wide; mv out from-only)
+(ulimit -t 10; expect_exit 0 judge noisy dim dark at-least --layout wide)
+cmp out from-only
+
+# A pattern of k clicks is (8 + k) / 16 times as likely from dim as from dark.
+expect_line 'The counts favor dark, by 4.17499e3818675603 to 1'
+
+# The least efficiency that one number can give needs 2e32768 ln 50 pulses, less a few.
+printf 'source on: P(1) = 1\nsource off: P(0) = 1\nlayout faint\ninput -> A\n' > faint
+echo 'detector A: efficiency 1e-32768' >> faint
+(ulimit -t 20; expect_exit 0 plan faint on off)
+grep -qE '^1 +faint +78240460108562921172[0-9]*07006207560131093715$' out
+[ "$(awk 'END { print length($3) }' out)" = 32769 ]
+
 # A long path doesn't exhaust the stack, and a tiny chance isn't rounded to nothing.
 {
   echo 'source single: P(1) = 1'
@@ -55,6 +89,9 @@ grep -qF 'paths rejoin at p7' err
 
 expect_exit 2 patterns missing
 expect_exit 2 rank wide single
+expect_exit 2 plan wide single sixteen --risk 1/2
+expect_exit 2 judge wide single sixteen only
+expect_exit 2 judge wide single sixteen . --layout wide
 expect_exit 0 --help
 
 # A full disk mustn't pass for a finished table.
