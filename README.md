@@ -2,7 +2,7 @@
 
 `clicks` predicts how on/off detectors respond to a few photons behind a tree of beam splitters and
 lossy filters. It gives every click pattern as an exact fraction, prints coincidence tables, and says
-which layout best tells two sources apart.
+which layout best tells two sources apart. It also plans a long run, and judges its counts.
 
 Build it with `stet release -o out/clicks`, and try it on [examples/lab.bench](examples/lab.bench):
 
@@ -47,8 +47,8 @@ Chances are per pulse, and decimals are rounded to six significant digits.
   variation distance). It's 0 if they look alike, and 1 if any one pulse tells them apart.
 - **Right guess** is how often you'd name the source from one pulse, if either was equally likely.
 
-The exit code is 1 for a mistake in the bench file or a name that it doesn't have, 2 for a wrong
-command line or an unreadable file, and 3 if output was lost.
+The exit code is 1 for a mistake in the bench file or the counts, or a name that the bench doesn't
+have, 2 for a wrong command line or an unreadable file, and 3 if output was lost.
 
 ## Describing a bench
 
@@ -77,6 +77,64 @@ it needs a space or a tab before it, and a space, a tab or the line's end after 
 Each detector doubles the work, and longer numbers add to it. With numbers of about three digits,
 sixteen detectors take about a second, and twenty take up to half a minute and 1.3 GB. A sweep of
 100,000 small layouts is ranked in two seconds.
+
+## Planning a long run
+
+`rank` judges one pulse. `plan` says how many to count, and its winner may be another layout. Both it
+and `judge` treat pulses as independent.
+
+    $ out/clicks plan examples/lab.bench heralded laser --risk 1%
+    Quickest at telling heralded from laser: three-way
+
+    Rank  Layout     Pulses
+    1     three-way  425
+    2     two-way    534
+    3     direct     4194
+    4     filtered   10620
+
+The risk is the chance of naming the wrong source that you accept, if either is equally likely. It's
+written like any chance, has to be above 0 and below 1/2, and is 1% unless given. A layout's **overlap**
+is the sum, over its patterns, of the square root of the two sources' chances multiplied. It needs the
+smallest number n of pulses for which overlap^n / 2 is at most the risk, or `never` if the sources give
+exactly the same chances.
+
+**n is a safe bound.** With that many pulses, `judge` favors the wrong source no more often than the
+risk, and fewer may well do. Where a value is on a boundary, or within 1e-20 of a pulse of one, n may
+be one too many. An overlap of 1/2 and a risk of 1/16 give 4, where 3 would just do. It's never too few.
+
+## Judging a run
+
+    $ out/clicks judge examples/lab.bench heralded laser examples/two-way.counts --layout two-way
+    The counts favor heralded, by 6.32264e8 to 1
+
+    Only these click  Seen  Expected from heralded  Expected from laser
+    (silence)         699   700.397                 739.099
+    A                 146   149.202                 120.677
+    B                 153   149.202                 120.677
+    A + B             2     1.198                   19.5477
+
+`--layout` is required. The counts have lines such as `A + B: 12`, with the detectors in any order, and
+what isn't listed counts 0. Comments, blank lines, line ends and UTF-8 are as in a bench file. Just one
+line, anywhere, is either `(silence): N` or `(pulses): N`, and settles what the others mean. These two
+are the same run:
+
+    (silence): 699    # only these clicked        (pulses): 1000    # at least these clicked
+    A: 146                                        A: 148
+    B: 153                                        B: 155
+    A + B: 2                                      A + B: 2
+
+An unknown detector, one twice on a line and a group given twice are refused at their line. A run of no
+pulses, and counts that no run could give, are refused at the `(silence)` or `(pulses)` line.
+
+A source is ruled out if a pattern was seen that it never gives. Otherwise the **odds** are the chance
+of the counts under the likelier source, divided by that under the other, and favor neither if they
+round to 1. Their last digit may be off by one, but only where they're all but halfway between two.
+
+**The odds compare just these two sources, even if neither fits.** Huge odds don't show that the winner
+is right, so see whether the counts in the table are near what it expects.
+
+The time goes by the number of patterns, and hardly by the run's length. With a trillion pulses and
+every pattern seen, sixteen detectors take a second, and twenty take about 20 seconds and 600 MB.
 
 ## What's proved and what's tested
 
@@ -114,6 +172,19 @@ Ranking:
 - A layout's rank is one more than the number of layouts with a larger difference, and its right guess
   is (1 + difference) / 2.
 
+Planning:
+- A layout gets `never` exactly when the two sources give each of its patterns the same chance. Any
+  other number of pulses is only tested.
+- Each layout is listed with the number that was worked out for it. None is left out, fewer pulses come
+  first, and `never` comes last. Its rank is one more than the number of layouts that need fewer.
+- A risk that's accepted is above 0 and below 1/2.
+
+Judging, once the lines of the counts have been read into a number for each group:
+- Counts are accepted exactly when some run of one pulse or more would give them. That run's patterns
+  are then the ones that are read, whether it was written with `(silence)` or with `(pulses)`.
+- A source is ruled out exactly when a pattern was seen whose chance for it is 0. The odds, and which
+  source they favor, are only tested.
+
 Fractions:
 - Sums, products and comparisons are exact.
 - Every fraction is in lowest terms, **provided that** the greatest common divisor from Stet's `big`
@@ -123,11 +194,14 @@ Fractions:
 - The rest of reading the file, and the options. That includes where a line ends, what each written
   number is worth, that it's at most one, which layout a part belongs to, and that adding a comment or
   changing the line ends changes no answer.
+- Reading the lines of the counts, and finding the mistakes in them.
+- The number of pulses and the odds, with the square roots and logarithms behind them, and that a
+  planned run keeps to its risk.
 - The other refusals, and every refusal's wording, line and exit code.
 - Picking the sources and layouts that a command names.
 - All that's done to print a table: its labels, the order of its rows and of tied layouts, which number
-  goes in which cell, writing a coincidence's sum as a fraction, rounding, correlations and the line
-  that names the best layout.
+  goes in which cell, writing a coincidence's sum as a fraction, rounding, correlations, expected
+  counts and the line that names the best layout or gives the verdict.
 - That the calculation finishes, and how long it takes. An absurdly large bench runs out of memory.
 
 Each command is compared, on generated benches, with a separate model that deals out the photons at
@@ -135,6 +209,10 @@ every splitter. Those benches have up to eight detectors, four photons and four 
 their lines are in any order. They're also spoiled with rejoining paths, stray beams and wrong lines,
 and each refusal's message and line is compared. Others get comments, mixed line ends and bytes that
 aren't UTF-8.
+
+For `plan`, the model raises the overlap to the power n, and for `judge` it multiplies out the chances
+of a run that's written both ways. On eight small benches, every run of the planned length is judged,
+and the chances of the wrong verdicts are added up. The longest runs are checked against known values.
 
 **Checked on every run,** by stopping the program before it prints: the detectors together catch no more
 light than enters, a false click's chance is at most one, a source's chances still total one over their
