@@ -1,7 +1,14 @@
 # Notes
 
 ## Open questions about the spec
-None.
+The ticket for `--ignore` says that a line of counts that names an ignored detector "is simply left
+out". That clashes with a rule below in two places, and there the rule is kept. Is that what you want?
+- **Under `(silence)`, the line's pulses still count, for the other detectors that it names.** With C
+  ignored, `A + C: 205` adds 205 to `A`, and `C: 2401` adds 2401 to `(silence)`. Leaving them out would
+  shorten the run, and give other odds than the same run written with `(pulses)` (rule 11).
+- **The line is still checked.** Counts that are refused without `--ignore` are refused with it, even if
+  only such a line shows the mistake. `A + C: 205` may be all that shows that `A: 101` is a slip for
+  1016, which would turn the verdict around (rule 12).
 
 ## Rules that must always hold
 1. One photon never fires two detectors when false clicks are turned off.
@@ -20,6 +27,8 @@ None.
     wrong one no more often than the risk.
 11. A run gets the same answer whether I write it with `(silence)` or with `(pulses)`.
 12. A mistake in my counts is refused, and never turned into a verdict.
+13. Ignoring a detector never changes the chance of a coincidence among the others.
+14. An ignored detector's efficiency and false clicks change no answer.
 
 ## Other rules
 - `rank` goes by the total variation distance between the two sources' click patterns for *one* pulse,
@@ -42,6 +51,8 @@ None.
 - A line ends at LF, CR LF or a lone CR, in any mixture, and a comment ends with its line. Line numbers
   count all three, and CR LF is one. No other character ends a line.
 - If `--layout`, `--source` or `--risk` is given twice, the last one counts.
+- An ignored detector's line in the bench file is still checked, and so is its beam (rules 3 and 7).
+- Of several names to ignore that no layout in use has as a detector, the first is reported.
 - A number's exponent, as in `1e-4`, has to fit in 16 bits.
 - There's no limit on photons or detectors. On an absurdly large bench the program runs until memory
   runs out, and a source takes its memory even if it isn't asked for.
@@ -51,7 +62,7 @@ None.
 - In `rank`, only exactly equal differences tie. In `plan`, equal numbers of pulses tie, whatever the
   overlaps, and so do all that say `never`. Tied layouts share a rank, and keep the file's order.
 - If no pattern can come from both sources, `plan` says 1 pulse, whatever the risk.
-- `judge` checks the bench file, then the sources' and the layout's names, and then opens the counts.
+- `judge` checks the bench file, then all the names on the command line, and then opens the counts.
   There, the first wrong line is reported ahead of anything that's wrong with the run as a whole.
 - A group that's given twice is a mistake at its second line, even in another order or with the same
   count. So is a second `(silence)` or `(pulses)` line, of either kind.
