@@ -120,6 +120,11 @@ pub fn Layout.turn_off_false_clicks(edit self) {
   for edit reach in @reaches { reach.false_clicks = fraction.zero() }
 }
 
+// It's as if their beams went to a dump, since light that no detector catches is lost.
+pub fn Layout.ignore_detectors(edit self, names: [Text]) {
+  @reaches.retain(reach => not names.has(reach.name))
+}
+
 fn Part.beams(self) -> [Beam] {
   // The claims about rejoining use this too, so they wouldn't notice a beam that it repeated.
   claim if @action is :passes(beams) { result == beams } else { result.is_empty() }

@@ -17,6 +17,7 @@ import ./source { Source }
 // Predicts detector clicks behind beam splitters, as exact fractions.
 data Options {
   no_false_clicks: Bool,  // turn off every detector's false clicks
+  ignore: List<Text>,     // leave out this detector, and lose its light; may be repeated
   command: Command,
 }
 
@@ -43,12 +44,12 @@ data Setup {
   layout: Text,  // the layout on which the run was counted
 }
 
-Options is cli.Cli { command as "COMMAND" }
+Options is cli.Cli { ignore as "--ignore NAME", command as "COMMAND" }
 Choice is cli.Cli { layout as "-l --layout NAME", source as "-s --source NAME" }
 Tolerance is cli.Cli { risk as "--risk R" }
 Setup is cli.Cli { layout as "-l --layout NAME" }
 
-// The command needs a source or a layout that the file doesn't have.
+// The command needs a source, a layout or a detector that the file doesn't have.
 data Missing { message: Text }
 
 // The message begins with the name of the file of counts, where other failures are the bench's.
@@ -86,14 +87,27 @@ fn layout_named(loaded: Bench, name: Str) -> Layout {
     else fail missing("layout", name, loaded.layouts.map(layout => layout.name))
 }
 
-// A section for each chosen source on each chosen layout.
-fn sections(loaded: Bench, choice: Choice, tables: fn([Detector], Prediction) -> Text) -> Text {
-  layouts: List<Layout> = if choice.layout is some(name) {
-    [layout_named(loaded, name)]
-  } else {
-    loaded.layouts
+// The layout with this name, or else all of them.
+fn chosen_layouts(loaded: Bench, name: Str?) -> List<Layout> {
+  if name is some(wanted) { [layout_named(loaded, wanted)] } else { loaded.layouts }
+}
+
+// Each name has to be a detector's, in one at least of the layouts that the command uses.
+fn refuse_unknown_detectors(loaded: Bench, chosen: Str?, names: [Text]) {
+  var known = Set<Text>()
+  for layout in chosen_layouts(loaded, chosen) {
+    for reach in layout.reaches { known.add(reach.name) }
   }
 
+  unknown = names.first_where(name => not known.has(name)) else return
+  owner = if chosen is some(name) { "Layout {name}" } else { "The file" }
+  listed = if known.is_empty() { "none" } else { known.keys().join(", ") }
+  fail Missing { message: "there's no detector {unknown} to ignore. {owner} has {listed}" }
+}
+
+// A section for each chosen source on each chosen layout.
+fn sections(loaded: Bench, choice: Choice, tables: fn([Detector], Prediction) -> Text) -> Text {
+  layouts = chosen_layouts(loaded, choice.layout)
   source_names: List<Text> = if choice.source is some(name) {
     [name]
   } else {
@@ -129,6 +143,15 @@ fn Command.file(self) -> cli.File {
   }
 }
 
+// It's none if the command uses every layout.
+fn Command.layout(self) -> Str? {
+  match self {
+    :patterns(_, choice) | :coincidences(_, choice) => choice.layout
+    :rank(_, _, _) | :plan(_, _, _, _) => none
+    :judge(_, _, _, _, setup) => setup.layout
+  }
+}
+
 fn run(options: Options) -> Text {
   // --no-false-clicks holds for every prediction of every command, and nothing else turns them off.
   claim before clicks.predict(_, optics) {
@@ -138,6 +161,11 @@ fn run(options: Options) -> Text {
   claim if not options.no_false_clicks { Layout.turn_off_false_clicks never called }
 
   var loaded = read_bench(options.command.file())
+  if not options.ignore.is_empty() {
+    refuse_unknown_detectors(loaded, options.command.layout(), options.ignore)
+    for edit layout in loaded.layouts { layout.ignore_detectors(options.ignore) }
+  }
+
   if options.no_false_clicks {
     for edit layout in loaded.layouts { layout.turn_off_false_clicks() }
   }

@@ -959,3 +959,124 @@ test "a wrong line anywhere in the counts is refused, whatever the comments and 
   expect judge_on(lab, counted, "single pairs run -l split")
     == refuses(1, "run:{at + 1}: {message}")
 }
+
+// The example without its last layout.
+fn three_layouts() -> [u8] { example.cut_bytes("layout filtered").0 }
+
+test "an ignored detector's light is lost" with scenarios {
+  command = "patterns lab --layout three-way --source heralded --ignore B --no-false-clicks"
+  expect run_on(three_layouts(), command) == prints("""
+    Layout three-way, source heralded
+
+    Only these click  Chance  Exactly
+    (silence)         0.8008  1001/1250
+    A                 0.0994  497/5000
+    C                 0.0994  497/5000
+    A + C             0.0004  1/2500
+    (total)           1       1
+    """)
+}
+
+test "every name to ignore counts once, and the other detectors keep their order" with scenarios {
+  file = """
+    source pair: P(2) = 1
+    layout four-way
+      input -> s
+      splitter s: 10% -> A, 20% -> B, 30% -> C, 40% -> D
+      detector D: efficiency 50%
+      detector A: false clicks 20%
+      detector C: false clicks 50%
+      detector B
+    """
+  command = each(
+    "coincidences lab --ignore C --ignore A --ignore C",
+    "--ignore A coincidences lab --ignore C",
+  )
+
+  expect run_on(file, command) == prints("""
+    Layout four-way, source pair
+
+    At least these click  Correlation  Chance  Exactly
+    D                     -            0.36    9/25
+    B                     -            0.36    9/25
+    D + B                 0.617284     0.08    2/25
+
+    Number of clicks  Chance  Exactly
+    0                 0.36    9/25
+    1                 0.56    14/25
+    2                 0.08    2/25
+    """)
+}
+
+test "rank ignores a detector that just one layout has" with scenarios {
+  expect run_on(three_layouts(), "rank lab heralded laser --ignore C") == prints("""
+    Best at telling heralded from laser: two-way
+
+    Rank  Layout     Right guess  Difference  Exactly
+    1     two-way    0.528526     0.0570513   4457135403/78125000000
+    2     direct     0.51937      0.0387404   24212763/625000000
+    3     three-way  0.513177     0.026354    2058906033/78125000000
+    """)
+}
+
+test "plan ignores a detector in each layout that has it" with scenarios {
+  expect run_on(three_layouts(), "plan lab heralded laser --ignore A --risk 5%") == prints("""
+    Quickest at telling heralded from laser: three-way
+
+    Rank  Layout     Pulses
+    1     three-way  753
+    2     two-way    22087
+    3     direct     never
+    """)
+}
+
+test "a layout's only detector may be ignored, and a filter of that name stays" with scenarios {
+  file = """
+    source one: P(1) = 1
+    layout direct
+      input -> X
+      detector X: efficiency 60%, false clicks 1%
+    layout dimmed
+      input -> X
+      filter X: 1/4 -> A
+      detector A
+    """
+  expect run_on(file, "patterns lab --ignore X") == prints("""
+    Layout direct, source one
+
+    Only these click  Chance  Exactly
+    (silence)         1       1
+    (total)           1       1
+
+    Layout dimmed, source one
+
+    Only these click  Chance  Exactly
+    (silence)         0.75    3/4
+    A                 0.25    1/4
+    (total)           1       1
+    """)
+}
+
+test "a name to ignore has to be a detector of a layout that's used" with scenarios {
+  (command, name, known) = each(
+    ("patterns lab --layout two-way --ignore A", "APD3", "Layout two-way has A, B"),
+    ("coincidences lab -l direct", "B", "Layout direct has A"),
+    ("judge lab heralded laser run -l direct", "B", "Layout direct has A"),
+    ("patterns lab -l dark", "A", "Layout dark has none"),
+    ("patterns lab", "half", "The file has A, B, APD3"),
+    ("rank lab heralded laser", "dump", "The file has A, B, APD3"),
+    ("plan lab heralded laser", "a", "The file has A, B, APD3"),
+  )
+
+  file = concat([three_layouts().replace(" C", " APD3"), "layout dark\ninput -> dump"])
+  expect run_on(file, "{command} --ignore {name} {each("", "--ignore Z")}")
+    == refuses(1, "lab: there's no detector {name} to ignore. {known}")
+}
+
+test "ignoring a detector excuses no mistake in the bench" with scenarios {
+  (sound, wrong) = each(("10%", "110%"), ("-> B", "-> A"))
+  file = lab.replace(sound, wrong)
+  expected = run_on(file, "patterns lab")
+  expect expected.exit_code == 1
+  expect run_on(file, "patterns lab --ignore A") == expected
+}
