@@ -20,15 +20,56 @@ type Kind = silence | pulses
 // A group is its detectors' positions, in order.
 data Sheet { key: Key, groups: Map<List<Size>, Nat> }
 
-pub fn parse(contents: [u8], detectors: [Detector]) -> Run {
-  Sheet { key, groups } = read_lines(contents, detectors)
+// The lines may also name the `ignored` detectors. They're checked like any other, but the run has
+// only the patterns of `detectors`.
+pub fn parse(contents: [u8], detectors: [Detector], ignored: [Text] = []) -> Run {
+  names = detectors.map(detector => detector.name) + ignored
+  Sheet { key, groups } = read_lines(contents, names)
+
+  // A slip in a good detector's count may show only in a line that's about to be left out.
+  if key.kind is :pulses and not ignored.is_empty() {
+    if not can_coincide(key.count, groups, names.size) { fail impossible_counts(key.line) }
+  }
 
   // Groups are numbered as patterns are. The key is the count of the one that has no detectors.
   var listed: List<Nat> = [key.count]
   for _ in detectors { listed.grow_by(listed.size, Nat.zero()) }
-  for group, count in groups { listed[group.sum(at => 1 << at)] = count }
+  for group, count in groups {
+    kept = group[..group.partition_point(at => at < detectors.size)]
+
+    // With (pulses), the line for the kept detectors already counts these pulses. With (silence),
+    // no other line does.
+    if kept.size < group.size and key.kind is :pulses { continue }
+    edit sum = listed[kept.sum(at => 1 << at)]
+    sum = sum.add(count)
+  }
 
   run_of(listed, detectors.size, key.kind, key.line)
+}
+
+// Whether some run gives these coincidence counts. It subtracts as `coincidence.separate_groups`
+// does, but only among the groups that are listed, so an ignored detector doesn't double the work.
+fn can_coincide(pulses: Nat, groups: Map<List<Size>, Nat>, detector_count: Size) -> Bool {
+  var left = copy groups
+  left[[]] = pulses
+  for detector in 0..detector_count {
+    for group, _ in groups {
+      if not group.has(detector) { continue }
+
+      // Take the pulses in which this detector clicked from the count of the group's others.
+      clicked = left.get(group) else panic("every group has a count")
+      edit others = left.get_or_insert(group.filter(at => at != detector), Nat.zero())
+      others = others.checked_sub(clicked) else return false
+    }
+  }
+
+  true
+}
+
+fn impossible_counts(line: Int) -> Mistake {
+  message = "no run could give these counts. With (pulses), a line counts every pulse in which "
+    + "at least its detectors clicked, and a group that isn't listed counts 0"
+  Mistake { line, message }
 }
 
 // Whether a run with these counts of each pattern would be written down as `listed`.
@@ -58,11 +99,7 @@ fn run_of(listed: [Nat], detector_count: Size, kind: Kind, line: Int) -> Run {
 
   seen = match kind {
     :silence => copy listed
-    :pulses => coincidence.separate_groups(listed, detector_count) else {
-      message = "no run could give these counts. With (pulses), a line counts every pulse in which "
-        + "at least its detectors clicked, and a group that isn't listed counts 0"
-      fail Mistake { line, message }
-    }
+    :pulses => coincidence.separate_groups(listed, detector_count) else fail impossible_counts(line)
   }
 
   var pulses = Nat.zero()
@@ -72,7 +109,7 @@ fn run_of(listed: [Nat], detector_count: Size, kind: Kind, line: Int) -> Run {
   Run { seen, pulses }
 }
 
-fn read_lines(contents: [u8], detectors: [Detector]) -> Sheet {
+fn read_lines(contents: [u8], detectors: [Text]) -> Sheet {
   var key: Key? = none, groups = Map<List<Size>, Nat>()
   for index, text in bench.decode(contents).lines() {
     line = index + 1
@@ -104,11 +141,11 @@ fn parse_count(digits: Str, line: Int) -> Nat {
     else fail statement.expected("a whole number in digits", digits, line)
 }
 
-fn parse_group(label: Str, detectors: [Detector], line: Int) -> List<Size> {
+fn parse_group(label: Str, detectors: [Text], line: Int) -> List<Size> {
   var group = List<Size>()
   for item in label.split('+') {
     name = item.trim()
-    at = detectors.find_where(detector => detector.name == name)
+    at = detectors.find_where(detector => detector == name)
       else fail unknown_detector(name, detectors, line)
     if group.has(at) {
       fail Mistake { line, message: "{name} is on this line twice" }
@@ -120,10 +157,9 @@ fn parse_group(label: Str, detectors: [Detector], line: Int) -> List<Size> {
   group.sorted()
 }
 
-fn unknown_detector(name: Str, detectors: [Detector], line: Int) -> Mistake {
+fn unknown_detector(name: Str, detectors: [Text], line: Int) -> Mistake {
   if name.is_empty() { return statement.expected("a detector's name", name, line) }
 
-  names = detectors.map(detector => detector.name)
-  known = if names.is_empty() { "none" } else { names.join(", ") }
+  known = if detectors.is_empty() { "none" } else { detectors.join(", ") }
   Mistake { line, message: "there's no detector {name}. The layout has {known}" }
 }

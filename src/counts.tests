@@ -1,8 +1,10 @@
-import ./helpers { optics_of }
+import ./helpers { nat, optics_of }
 
 // The counts of silence, A, B and A + B and the run's length, or else why they're refused.
-fn reading(contents: [u8]) -> Text {
-  run = parse(contents, optics_of("0 0").detectors) catch e {
+fn reading(contents: [u8]) -> Text { reading_without([], contents) }
+
+fn reading_without(ignored: [Text], contents: [u8]) -> Text {
+  run = parse(contents, optics_of("0 0").detectors, ignored) catch e {
     return match e {
       Mistake(mistake) => "{mistake.line}: {mistake.message}"
       NoLength(_) => "no length"
@@ -82,4 +84,58 @@ test "a layout with no detectors has only silence" {
     line: 1,
     message: "there's no detector A. The layout has none",
   }
+}
+
+test "with (silence), a line that names an ignored detector still counts for the others" {
+  counted = "(silence): 1\nC: 2\nD + C: 4\nA: 8\nC + A: 16\nB + D + A: 32"
+  expect reading_without(["C", "D"], counted) == "7 24 0 32 of 63"
+  expect reading_without(["C"], "(silence): 0\nC: 5") == "5 0 0 0 of 5"
+}
+
+test "with (pulses), a line that names an ignored detector is left out" {
+  counted = "(pulses): 63\nA: 56\nC: 22\nC + A: 16\nB + D + A: 0"
+  expect reading_without(["C", "D"], counted) == "7 56 0 0 of 63"
+}
+
+test "a wrong line is refused, though it names an ignored detector" {
+  (wrong, message) = each(
+    ("C + Z: 1", "there's no detector Z. The layout has A, B, C"),
+    ("C + C: 1", "C is on this line twice"),
+    ("C + A: 0", "C + A is given twice"),
+    ("C: 1 B: 2", "expected a whole number in digits, but found `1 B: 2`"),
+  )
+
+  key = each("(silence): 9", "(pulses): 9")
+  expect reading_without(["C"], "A + C: 0\n{wrong}\n{key}") == "2: {message}"
+}
+
+test "counts that no run could give are refused, though only an ignored detector's show it" {
+  rest = each("C: 11", "A: 6\nC: 5", "C: 1\nB + C: 1", "A: 1\nC: 5\nA + C: 2")
+  expect reading_without(["C"], "\n(pulses): 10\n{rest}")
+    .starts_with("2: no run could give these counts")
+}
+
+test "the check among listed groups agrees with the one among all groups" (
+  tallies: [u8; 16],
+  slip: u8,
+) {
+  // Start from a run with many patterns unseen, and get one count wrong by one at most.
+  var counts = List.filled(16, 0)
+  for pattern, tally in tallies {
+    for group in 0..16 {
+      if (pattern & group) == group { counts[group] += Int(tally) % 4 / 2 }
+    }
+  }
+
+  wrong = Int(slip) % 16
+  counts[wrong] = (counts[wrong] + each(-1, 0, 1)).abs()
+
+  lists_zeros = each(true, false)
+  var groups = Map<List<Size>, Nat>()
+  for group in 1..16 {
+    if counts[group] > 0 or lists_zeros { groups[clicks.members(group)] = nat(counts[group]) }
+  }
+
+  expect can_coincide(nat(counts[0]), groups, 4)
+    == (coincidence.separate_groups(counts.map(nat), 4) is not none)
 }

@@ -66,9 +66,9 @@ fn read_bench(file: cli.File) -> Bench {
   loaded
 }
 
-fn read_counts(file: cli.File, detectors: [Detector]) -> Run {
+fn read_counts(file: cli.File, detectors: [Detector], ignored: [Text]) -> Run {
   contents = io.read(file.path())
-  counts.parse(contents, detectors) catch e {
+  counts.parse(contents, detectors, ignored) catch e {
     message = match e {
       Mistake(mistake) => "{file.text()}:{mistake.line}: {mistake.message}"
       NoLength(_) => "{file.text()}: the counts need a line `(silence): N` or `(pulses): N`"
@@ -126,10 +126,17 @@ fn sections(loaded: Bench, choice: Choice, tables: fn([Detector], Prediction) ->
   parts.join("\n")
 }
 
-fn judgment(loaded: Bench, first: Str, second: Str, layout: Str, file: cli.File) -> Text {
+fn judgment(
+  loaded: Bench,
+  first: Str,
+  second: Str,
+  layout: Str,
+  file: cli.File,
+  ignored: [Text],
+) -> Text {
   (a, b) = (source_named(loaded, first), source_named(loaded, second))
   optics = layout_named(loaded, layout).optics()
-  counted = read_counts(file, optics.detectors)
+  counted = read_counts(file, optics.detectors, ignored)
   (from_a, from_b) = (clicks.predict(a, optics), clicks.predict(b, optics))
   heading = report.verdict_line(judging.judge(counted, from_a, from_b), first, second)
   columns: List<(Text, Prediction)> = [(first, from_a), (second, from_b)]
@@ -161,9 +168,10 @@ fn run(options: Options) -> Text {
   claim if not options.no_false_clicks { Layout.turn_off_false_clicks never called }
 
   var loaded = read_bench(options.command.file())
-  if not options.ignore.is_empty() {
-    refuse_unknown_detectors(loaded, options.command.layout(), options.ignore)
-    for edit layout in loaded.layouts { layout.ignore_detectors(options.ignore) }
+  ignored = Set.of(options.ignore).keys()
+  if not ignored.is_empty() {
+    refuse_unknown_detectors(loaded, options.command.layout(), ignored)
+    for edit layout in loaded.layouts { layout.ignore_detectors(ignored) }
   }
 
   if options.no_false_clicks {
@@ -187,7 +195,9 @@ fn run(options: Options) -> Text {
       (a, b) = (source_named(loaded, first), source_named(loaded, second))
       report.plans(planning.plan(loaded.layouts, a, b, tolerance.risk), first, second)
     }
-    :judge(_, first, second, file, setup) => judgment(loaded, first, second, setup.layout, file)
+    :judge(_, first, second, file, setup) => {
+      judgment(loaded, first, second, setup.layout, file, ignored)
+    }
   }
 }
 

@@ -1080,3 +1080,44 @@ test "ignoring a detector excuses no mistake in the bench" with scenarios {
   expect expected.exit_code == 1
   expect run_on(file, "patterns lab --ignore A") == expected
 }
+
+test "a run with a leaky detector is judged by the others, whichever way it's written"
+    with scenarios {
+  counted = each(
+    "# Room light leaked into one detector.\n(pulses): 10000\nA: 1016\nB: 993\nC: 2804\n"
+      + "A + B: 6\nA + C: 205\nB + C: 199\nA + B + C: 1\n",
+    "(silence): 5596\nA: 806\nB: 789\nC: 2401\nA + B: 5\nA + C: 204\nB + C: 198\nA + B + C: 1\n",
+  )
+
+  expect judge_on(three_layouts(), counted, "heralded laser run --layout three-way --ignore C")
+    == prints("""
+      The counts favor heralded, by 8.025e38 to 1
+
+      Only these click  Seen  Expected from heralded  Expected from laser
+      (silence)         7997  7991.99                 8169.75
+      A                 1010  1001.01                 869.236
+      B                 987   1001.01                 869.236
+      A + B             6     5.99601                 91.78
+      """)
+}
+
+test "a run with a dead detector is judged by the others" with scenarios {
+  counted = "(silence): 817\nA: 85\nB: 89\nC: 0\nA + B: 9\n"
+  expect judge_on(three_layouts(), counted, "heralded laser run --ignore C --layout three-way")
+    == prints("""
+      The counts favor laser, by 6.3571e7 to 1
+
+      Only these click  Seen  Expected from heralded  Expected from laser
+      (silence)         817   799.199                 816.975
+      A                 85    100.101                 86.9236
+      B                 89    100.101                 86.9236
+      A + B             9     0.599601                9.178
+      """)
+}
+
+test "a slip that only an ignored detector's line shows gets no verdict" with scenarios {
+  counted = "(pulses): 10000\nA: 101\nB: 993\nC: 2804\nA + B: 6\nA + C: 205\nB + C: 199\n"
+  expected = judge_on(example, counted, "heralded laser run -l three-way")
+  expect expected.exit_code == 1
+  expect judge_on(example, counted, "heralded laser run -l three-way --ignore C") == expected
+}
