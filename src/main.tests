@@ -1121,3 +1121,104 @@ test "a slip that only an ignored detector's line shows gets no verdict" with sc
   expect expected.exit_code == 1
   expect judge_on(example, counted, "heralded laser run -l three-way --ignore C") == expected
 }
+
+// Up to three of the detectors, which may repeat.
+type Picks = [u8?; 3]
+
+fn picked(detectors: [Text], picks: Picks) -> List<Text> {
+  if detectors.is_empty() { return [] }
+  picks.filter_map(pick => pick).map(pick => detectors[Int(pick) % detectors.size])
+}
+
+fn ignoring(names: [Text]) -> Text { names.map(name => "--ignore {name}").join(" ") }
+
+// One layout's detector often has the name of the other's splitter or filter.
+test "--ignore is the same as cutting the detectors out of the file" (
+  trees: [Tree; 2],
+  a: Lamp,
+  b: Lamp,
+  picks: Picks,
+) with scenarios {
+  ignored = picked(trees.flat_map(tree => tree.detectors()), picks)
+  var whole = a.written("a") + b.written("b"), cut = a.written("a") + b.written("b")
+  for at, tree in trees {
+    whole += tree.written("{at}")
+    cut += tree.written_without("{at}", ignored)
+  }
+
+  command = each(
+    "patterns lab",
+    "coincidences lab -s b --no-false-clicks",
+    "rank lab a b",
+    "plan lab a b --risk 5%",
+  )
+
+  expected = run_on(cut, command)
+  expect expected.exit_code == 0
+  expect run_on(whole, "{command} {ignoring(ignored)}") == expected
+}
+
+test "with --ignore, a run is judged as if those detectors had never been there" (
+  tree: Tree,
+  a: Lamp,
+  b: Lamp,
+  picks: Picks,
+  tallies: [u8; 7],
+) with scenarios {
+  ignored = picked(tree.detectors(), picks)
+  var seen = long_run.Seen(), by_others = long_run.Seen()
+  for fired, chance in tree.patterns(a) {
+    count = if chance.top == 0 { 0 } else { Int(tallies[seen.size % 7]) % 16 + 1 }
+    seen[fired] = count
+    by_others.get_or_insert(fired.filter(name => not ignored.has(name)), 0) += count
+  }
+
+  sources = a.written("a") + b.written("b")
+  cut = sources + tree.written_without("tree", ignored)
+  expected = judge_on(cut, count_lines(by_others, "(silence)").join("\n"), "a b run -l tree")
+  expect expected.exit_code == 0
+
+  arguments = "a b run -l tree {ignoring(ignored)}"
+  for (counted, key) in [(seen, "(silence)"), (long_run.as_coincidences(seen), "(pulses)")] {
+    lines = count_lines(counted, key)
+    expect judge_on(sources + tree.written("tree"), lines.join("\n"), arguments) == expected
+  }
+}
+
+test "ignoring a detector never changes a coincidence among the others" (
+  tree: Tree,
+  lamp: Lamp,
+  picks: Picks,
+) with scenarios {
+  ignored = picked(tree.detectors(), picks)
+  file = lamp.written("lamp") + tree.written("tree")
+  among_others = rows_of(run_on(file, "coincidences lab").stdout, 1)
+    .filter(row => not row[0].split_text(" + ").any(name => ignored.has(name)))
+  expect rows_of(run_on(file, "coincidences lab {ignoring(ignored)}").stdout, 1) == among_others
+}
+
+test "an ignored detector's efficiency and false clicks change no answer" (
+  tree: Tree,
+  pick: u8,
+  efficiency: model.Sixths,
+  false_clicks: model.Sixths,
+) with scenarios {
+  [name] = picked(tree.detectors(), [pick, none, none]) else return
+  var parts = tree.parts()
+  for at, edit part in parts {
+    if "p{at}" == name { part.element = :detects(efficiency, false_clicks) }
+  }
+
+  command = each(
+    "patterns lab",
+    "coincidences lab",
+    "rank lab single pairs",
+    "plan lab single pairs",
+    "judge lab single pairs run -l tree",
+  )
+
+  (arguments, counted) = ("{command} --ignore {name}", "(silence): 5\n{name}: 4")
+  expected = run_on(tree.written("tree") + lab, arguments, counted)
+  expect expected.exit_code == 0
+  expect run_on(model.written("tree", parts) + lab, arguments, counted) == expected
+}

@@ -24,7 +24,7 @@ pub fn Ratio.written(self) -> Text {
 }
 
 // Every chance on the bench is in sixths. With three levels and four photons, an i128 is enough.
-type Sixths = Int where 0 <= it <= 6
+pub type Sixths = Int where 0 <= it <= 6
 type Count = Int where 0 <= it <= 4
 
 // Splitters have extra cases, to be drawn more often.
@@ -134,6 +134,28 @@ pub fn Part.redirect(edit self, way: Size, to: Size) {
 }
 
 pub fn Tree.written(self, name: Str) -> Text { written(name, @parts()) }
+
+// The names of the detectors, in the order of their lines.
+pub fn Tree.detectors(self) -> List<Text> {
+  parts = @parts()
+  file_order(parts).filter(at => parts[at].element is :detects(_, _)).map(at => "p{at}")
+}
+
+// What a student would do by hand: each such detector's line is gone, and its beam goes to a dump.
+pub fn Tree.written_without(self, name: Str, ignored: [Text]) -> Text {
+  gone = @detectors().filter(detector => ignored.has(detector))
+  var parts = @parts()
+  for edit part in parts {
+    if edit part.element is :passes(beams) {
+      for edit beam in beams {
+        if gone.has(target(beam)) { beam.to = none }
+      }
+    }
+  }
+
+  kept = file_order(parts).filter(at => not gone.has("p{at}"))
+  "layout {name}\n{kept.map(at => "{line_of(at, parts[at])}\n").join("")}"
+}
 
 pub fn Lamp.written(self, name: Str) -> Text {
   chances = [0, 1, 2, 3, 4].map(n => "P({n}) = {@counts.count(count => count == n)}/5")
