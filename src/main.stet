@@ -17,7 +17,7 @@ import ./source { Source }
 // Predicts detector clicks behind beam splitters, as exact fractions.
 data Options {
   no_false_clicks: Bool,  // turn off every detector's false clicks
-  ignore: List<Text>,     // leave out this detector, and lose its light; may be repeated
+  ignore: List<Text>,     // leave out this detector, and lose its light
   command: Command,
 }
 

@@ -63,6 +63,28 @@ cmp out from-only
 # A pattern of k clicks is (8 + k) / 16 times as likely from dim as from dark.
 expect_line 'The counts favor dark, by 4.17499e3818675603 to 1'
 
+# Both ways of writing the run still agree when half of the detectors are ignored.
+odd=$(seq -f '--ignore p%g' 17 2 31)
+(ulimit -t 10; expect_exit 0 judge noisy dim dark only --layout wide $odd; mv out from-only)
+(ulimit -t 10; expect_exit 0 judge noisy dim dark at-least --layout wide $odd)
+cmp out from-only
+[ "$(awk 'NR > 3 && $(NF - 2) == 2 ^ 32' out | wc -l)" -eq 256 ]
+
+# An ignored detector doesn't double the work, so two out of a hundred are as quick as any two.
+{
+  printf 'source single: P(1) = 1\nsource twin: P(2) = 1\nlayout array\ninput -> fan\n'
+  echo "splitter fan: $(seq -s ', ' -f '1%% -> d%g' 1 100)"
+  seq -f 'detector d%g' 1 100
+} > array
+
+{ echo '(pulses): 10000'; seq -f 'd%g: 100' 1 100; echo 'd1 + d100: 1'; } > singles
+rest=$(seq -f '--ignore d%g' 2 99)
+(ulimit -t 10; expect_exit 0 coincidences array --source twin $rest)
+expect_line 'd1 + d100 0.505038 0.0002 1/5000'
+(ulimit -t 10; expect_exit 0 judge array single twin singles --layout array $rest)
+expect_line 'The counts rule out single'
+expect_line '(silence) 9801 9800 9604'
+
 # The least efficiency that one number can give needs 2e32768 ln 50 pulses, less a few.
 printf 'source on: P(1) = 1\nsource off: P(0) = 1\nlayout faint\ninput -> A\n' > faint
 echo 'detector A: efficiency 1e-32768' >> faint

@@ -18,3 +18,7 @@ set -eu
 [ "$(head -1 out)" = 'Best at telling single from pairs: split50000' ]
 [ "$(sed -n 4p out | tr -s ' ')" = '1 split50000 0.875 0.75 3/4' ]
 [ "$(wc -l < out)" -eq $((100000 + 3)) ]
+
+# Without B, the sources differ most where A gets all the light.
+(ulimit -t 20; "$PROGRAM" rank sweep single pairs --ignore B > out)
+[ "$(sed -n 4p out | tr -s ' ')" = '1 split100000 0.75 0.5 1/2' ]
