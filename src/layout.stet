@@ -120,8 +120,18 @@ pub fn Layout.turn_off_false_clicks(edit self) {
   for edit reach in @reaches { reach.false_clicks = fraction.zero() }
 }
 
+pub spec fn Layout.has_none_of(self, names: [Text]) -> Bool {
+  every reach in @reaches { not names.has(reach.name) }
+}
+
 // It's as if their beams went to a dump, since light that no detector catches is lost.
 pub fn Layout.ignore_detectors(edit self, names: [Text]) {
+  claim @has_none_of(names)
+
+  // The others keep their order, their light and their false clicks.
+  claim @name == old @name
+  claim @reaches == (old @reaches).filter(reach => not names.has(reach.name))
+
   @reaches.retain(reach => not names.has(reach.name))
 }
 

@@ -167,6 +167,15 @@ fn run(options: Options) -> Text {
 
   claim if not options.no_false_clicks { Layout.turn_off_false_clicks never called }
 
+  // An ignored detector is in no prediction of any command, and only --ignore takes one out.
+  claim before clicks.predict(_, optics) {
+    every detector in optics.detectors { not options.ignore.has(detector.name) }
+  }
+
+  claim before Layout.ignore_detectors(_, names) {
+    every name in names { options.ignore.has(name) }
+  }
+
   var loaded = read_bench(options.command.file())
   ignored = Set.of(options.ignore).keys()
   if not ignored.is_empty() {
@@ -182,6 +191,8 @@ fn run(options: Options) -> Text {
   prove if options.no_false_clicks {
     every layout in loaded.layouts { layout.false_clicks_are_off() }
   }
+
+  prove every layout in loaded.layouts { layout.has_none_of(options.ignore) }
 
   match options.command {
     :patterns(_, choice) => sections(loaded, choice, report.patterns)
