@@ -100,6 +100,7 @@ pub fn separate_groups(groups: [Nat], detector_count: Size) -> List<Nat>? {
   half = groups.size / 2
   var if_silent = List<Nat>(), if_clicked = List<Nat>()
   for rest in 0..half {
+    // Each list gains one count for each group of the other detectors.
     invariant if_silent.size == rest and if_clicked.size == rest
 
     // A group without the first detector also counts the pulses in which that one clicked.
