@@ -38,8 +38,8 @@ Build it with `stet release -o out/clicks`, and try it on [examples/lab.bench](e
     3     direct     0.51937      0.0387404   24212763/625000000
     4     filtered   0.501945     0.00389091  311272528887/80000000000000
 
-Without `--layout` or `--source`, you get them all. `--no-false-clicks` works with every command.
-Chances are per pulse, and decimals are rounded to six significant digits.
+Without `--layout` or `--source`, you get them all. `--no-false-clicks` and `--ignore` work with every
+command. Chances are per pulse, and decimals are rounded to six significant digits.
 
 - **Correlation** is a coincidence's chance divided by what independent detectors would give. For two
   detectors it's the measured g(2): near 0 for single photons, and 1 for a laser.
@@ -136,6 +136,34 @@ is right, so see whether the counts in the table are near what it expects.
 The time goes by the number of patterns, and hardly by the run's length. With a trillion pulses and
 every pattern seen, sixteen detectors take a second, and twenty take about 20 seconds and 600 MB.
 
+## Ignoring a detector that has gone bad
+
+In [examples/leaky.counts](examples/leaky.counts), room light has leaked into C, which makes `judge`
+favor the laser. The other detectors' counts are still good:
+
+    $ out/clicks judge examples/lab.bench heralded laser examples/leaky.counts -l three-way --ignore C
+    The counts favor heralded, by 8.025e38 to 1
+
+    Only these click  Seen  Expected from heralded  Expected from laser
+    (silence)         7997  7991.99                 8169.75
+    A                 1010  1001.01                 869.236
+    B                 987   1001.01                 869.236
+    A + B             6     5.99601                 91.78
+
+With `--ignore NAME`, each command answers as if that detector's line were gone and its beam went to
+`dump`. Give it once for each detector, up to all of them. It applies to each layout that has a detector
+of that name, and never to a splitter or a filter. If no layout that the command uses has one, the
+command exits with 1. An ignored detector doesn't double the work.
+
+The counts needn't be edited, and a run gets the same answer whichever way it's written:
+- With `(pulses)`, a line that names an ignored detector is left out.
+- With `(silence)`, it's added to the pattern of its other detectors, since no other line counts those
+  pulses. With C ignored, `A + C` adds to `A`, and `C` adds to `(silence)`.
+
+**The bench and the counts are still checked in full,** with the ignored detectors' lines. So counts
+that no run could give are refused, even if only such a line shows it. If you're sure that the bad
+detector's counter is at fault, delete all the lines that name it from a `(pulses)` file.
+
 ## What's proved and what's tested
 
 **Proved,** for every source and layout, whenever the calculation finishes. Apart from the one about
@@ -154,8 +182,10 @@ Sources and layouts:
 - Any other layout is accepted exactly when it has an input, its parts have different names and are
   all on a path from the input, each beam goes to a dump or to a part other than the input, and no
   part's shares total more than one.
-- The calculation uses just the detectors that were described, in order, with their names and false
-  clicks. Each catches the product of the shares on its path, times its efficiency (src/paths.stet).
+- A layout has just the detectors that were described, in order, with their names and false clicks.
+  Each catches the product of the shares on its path, times its efficiency (src/paths.stet).
+- An ignored detector is in no prediction of any command. Ignoring takes out just the detectors that
+  were named, and the others keep their order, their share of the light and their false clicks.
 
 Clicks:
 - Each pattern's chance is what following the photons one at a time gives (src/physics.stet).
@@ -179,7 +209,8 @@ Planning:
   first, and `never` comes last. Its rank is one more than the number of layouts that need fewer.
 - A risk that's accepted is above 0 and below 1/2.
 
-Judging, once the lines of the counts have been read into a number for each group:
+Judging, once the lines of the counts have been read into a number for each group of the detectors that
+aren't ignored:
 - Counts are accepted exactly when some run of one pulse or more would give them. That run's patterns
   are then the ones that are read, whether it was written with `(silence)` or with `(pulses)`.
 - A source is ruled out exactly when a pattern was seen whose chance for it is 0. The odds, and which
@@ -194,7 +225,10 @@ Fractions:
 - The rest of reading the file, and the options. That includes where a line ends, what each written
   number is worth, that it's at most one, which layout a part belongs to, and that adding a comment or
   changing the line ends changes no answer.
-- Reading the lines of the counts, and finding the mistakes in them.
+- Reading the lines of the counts, and finding the mistakes in them. That includes checking the lines
+  that name an ignored detector, and leaving them out or adding them to others.
+- That `--ignore` prints what a file with the detector cut out would, that it changes no coincidence
+  among the others, and that an ignored detector's numbers change nothing that's printed.
 - The number of pulses and the odds, with the square roots and logarithms behind them, and that a
   planned run keeps to its risk.
 - The other refusals, and every refusal's wording, line and exit code.
@@ -208,7 +242,8 @@ Each command is compared, on generated benches, with a separate model that deals
 every splitter. Those benches have up to eight detectors, four photons and four beams to a splitter, and
 their lines are in any order. They're also spoiled with rejoining paths, stray beams and wrong lines,
 and each refusal's message and line is compared. Others get comments, mixed line ends and bytes that
-aren't UTF-8.
+aren't UTF-8. With up to three detectors ignored, each command is compared with its answer for a file
+from which they were cut.
 
 For `plan`, the model raises the overlap to the power n, and for `judge` it multiplies out the chances
 of a run that's written both ways. On eight small benches, every run of the planned length is judged,
