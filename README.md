@@ -166,9 +166,8 @@ detector's counter is at fault, delete all the lines that name it from a `(pulse
 
 ## What's proved and what's tested
 
-**Proved,** for every source and layout, whenever the calculation finishes. Apart from the one about
-comments, the proofs begin where the file has been read into parts and numbers, and end at the numbers
-that go into the tables.
+**Proved,** for every source and layout, whenever the calculation finishes. These rules are about the
+calculation. Reading the files and printing the answers are only tested, but for the rule on comments.
 
 Comments:
 - The step that takes a comment off a line drops just the comment, as defined above. It refuses the line
@@ -179,9 +178,9 @@ Sources and layouts:
   the chance that was given, and never a number that wasn't listed.
 - A layout is refused for rejoining exactly when two of its beams enter the same part. In one that's
   accepted, light has just one path to each part.
-- Any other layout is accepted exactly when it has an input, its parts have different names and are
-  all on a path from the input, each beam goes to a dump or to a part other than the input, and no
-  part's shares total more than one.
+- A layout that doesn't rejoin is accepted exactly when it has an input, its parts have different names
+  and are all on a path from the input, each beam goes to a dump or to a part other than the input, and
+  no part's shares total more than one.
 - A layout has just the detectors that were described, in order, with their names and false clicks.
   Each catches the product of the shares on its path, times its efficiency (src/paths.stet).
 - An ignored detector is in no prediction of any command. Ignoring takes out just the detectors that
@@ -197,8 +196,8 @@ Clicks:
 - The chance of a coincidence, or of a number of clicks, is the sum of just the patterns that have it.
 
 Ranking:
-- Each layout's score is the difference, as defined above, between the two sources' patterns on that
-  layout. A ranking leaves out no layout, and never lists a smaller difference above a larger one.
+- Each layout gets the difference, as defined above, between the two sources' patterns on that layout.
+  A ranking leaves out no layout, and never lists a smaller difference above a larger one.
 - A layout's rank is one more than the number of layouts with a larger difference, and its right guess
   is (1 + difference) / 2.
 
@@ -209,10 +208,11 @@ Planning:
   first, and `never` comes last. Its rank is one more than the number of layouts that need fewer.
 - A risk that's accepted is above 0 and below 1/2.
 
-Judging, once the lines of the counts have been read into a number for each group of the detectors that
-aren't ignored:
-- Counts are accepted exactly when some run of one pulse or more would give them. That run's patterns
-  are then the ones that are read, whether it was written with `(silence)` or with `(pulses)`.
+Judging:
+- Without `--ignore`, counts are accepted exactly when some run of one pulse or more would give them.
+  It's that run that is judged, whether it was written with `(silence)` or with `(pulses)`.
+- With `--ignore`, accepted counts give a possible run of the other detectors. What's done with the
+  lines that name an ignored detector is only tested, and they can get the counts refused.
 - A source is ruled out exactly when a pattern was seen whose chance for it is 0. The odds, and which
   source they favor, are only tested.
 
@@ -225,8 +225,7 @@ Fractions:
 - The rest of reading the file, and the options. That includes where a line ends, what each written
   number is worth, that it's at most one, which layout a part belongs to, and that adding a comment or
   changing the line ends changes no answer.
-- Reading the lines of the counts, and finding the mistakes in them. That includes checking the lines
-  that name an ignored detector, and leaving them out or adding them to others.
+- Reading the lines of the counts, and finding the mistakes in them.
 - That `--ignore` prints what a file with the detector cut out would, that it changes no coincidence
   among the others, and that an ignored detector's numbers change nothing that's printed.
 - The number of pulses and the odds, with the square roots and logarithms behind them, and that a
