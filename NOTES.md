@@ -1,14 +1,7 @@
 # Notes
 
 ## Open questions about the spec
-The ticket for `--ignore` says that a line of counts that names an ignored detector "is simply left
-out". That clashes with a rule below in two places, and there the rule is kept. Is that what you want?
-- **Under `(silence)`, the line's pulses still count, for the other detectors that it names.** With C
-  ignored, `A + C: 205` adds 205 to `A`, and `C: 2401` adds 2401 to `(silence)`. Leaving them out would
-  shorten the run, and give other odds than the same run written with `(pulses)` (rule 11).
-- **The line is still checked.** Counts that are refused without `--ignore` are refused with it, even if
-  only such a line shows the mistake. `A + C: 205` may be all that shows that `A: 101` is a slip for
-  1016, which would turn the verdict around (rule 12).
+None.
 
 ## Rules that must always hold
 1. One photon never fires two detectors when false clicks are turned off.
