@@ -1222,3 +1222,27 @@ test "an ignored detector's efficiency and false clicks change no answer" (
   expect expected.exit_code == 0
   expect run_on(model.written("tree", parts) + lab, arguments, counted) == expected
 }
+
+// What's said of a file of counts that lacks the lines for some rows, such as "2 rows".
+fn warning(first: Str, rows: Str) -> Text {
+  "clicks: run: warning: {first} has no line, though a source expects it 5 times or more ({rows} "
+    + "in all). What isn't listed counts 0, and a line with a count of 0 confirms it\n"
+}
+
+test "a forgotten line gets a warning, and a count of 0 confirms it" with scenarios {
+  counted = "{each("(pulses): 1000", "(silence): 720")}\nA: 140\nB: 140\n"
+  expected = prints("""
+    The counts favor heralded, by 9.65515e8 to 1
+
+    Only these click  Seen  Expected from heralded  Expected from laser
+    (silence)         720   700.397                 739.099
+    A                 140   149.202                 120.677
+    B                 140   149.202                 120.677
+    A + B             0     1.198                   19.5477
+    """)
+
+  arguments = "heralded laser run --layout two-way"
+  expect judge_on(example, counted, arguments)
+    == CommandResult { ..expected, stderr: warning("A + B", "1 row") }
+  expect judge_on(example, counted + "B + A: 0", arguments) == expected
+}
