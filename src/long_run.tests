@@ -68,3 +68,24 @@ pub fn likelihood(chances: Chances, seen: Seen) -> Likelihood {
 
   Likelihood { top, bottom }
 }
+
+// The sets of detectors as a table lists them: the smaller first, and then by the detectors' lines.
+pub fn table_rows(chances: Chances) -> List<List<Text>> {
+  sets = chances.keys()
+  detectors = sets.max_by(fired => fired.size) else panic("there's always silence")
+  sets.sorted_by(fired => (fired.size, detectors.map(name => not fired.has(name))))
+}
+
+// How often a source would give just these detectors' clicks, in as many pulses as were seen.
+pub fn expected(chances: Chances, seen: Seen, fired: [Text]) -> Ratio {
+  chance = chances.get(fired) else panic("every pattern has a chance")
+  Ratio { top: chance.top * seen.values().sum(), bottom: chance.bottom }
+}
+
+// The rows that none of the `lines` names, though a source expects them 5 times or more.
+pub fn forgotten(first: Chances, second: Chances, seen: Seen, lines: Seen) -> List<List<Text>> {
+  table_rows(first).filter(fired => {
+    times = [expected(first, seen, fired), expected(second, seen, fired)]
+    not fired.is_empty() and not lines.has(fired) and times.any(n => n.top >= 5 * n.bottom)
+  })
+}

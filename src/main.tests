@@ -1246,3 +1246,74 @@ test "a forgotten line gets a warning, and a count of 0 confirms it" with scenar
     == CommandResult { ..expected, stderr: warning("A + B", "1 row") }
   expect judge_on(example, counted + "B + A: 0", arguments) == expected
 }
+
+// What becomes of a pattern's count.
+type Fate = as_expected | as_expected_too | never_seen | replaced(u8)
+
+// A run that has about `length` pulses before its patterns meet their fates, in turn.
+data Drawn { length: u16, fates: [Fate; 5] }
+
+fn Drawn.seen(self, chances: model.Chances) -> long_run.Seen {
+  var seen = long_run.Seen()
+  for fired, chance in chances {
+    count = match @fates[seen.size % 5] {
+      :as_expected | :as_expected_too => Int(chance.top * Int(@length) / chance.bottom)
+      :never_seen => 0
+      :replaced(other) => Int(other)
+    }
+
+    seen[fired] = count
+  }
+
+  if seen.all((_, count) => count == 0) { seen[[]] = 1 }
+  seen
+}
+
+// What the other detectors saw.
+fn seen_without(ignored: [Text], seen: long_run.Seen) -> long_run.Seen {
+  var by_others = long_run.Seen()
+  for fired, count in seen {
+    by_others.get_or_insert(fired.filter(name => not ignored.has(name)), 0) += count
+  }
+
+  by_others
+}
+
+fn warning_by_model(
+  first: model.Chances,
+  second: model.Chances,
+  seen: long_run.Seen,
+  lines: long_run.Seen,
+) -> Text {
+  rows = long_run.forgotten(first, second, seen, lines)
+  if rows.is_empty() { "" } else { warning(rows[0].join(" + "), rows.size.with_noun("row")) }
+}
+
+test "just the rows that have no line and are expected 5 times get the warning" (
+  tree: Tree,
+  a: Lamp,
+  b: Lamp,
+  picks: Picks,
+  drawn: Drawn,
+  keeps_zero: [Bool; 3],
+) with scenarios {
+  seen = drawn.seen(tree.patterns(a))
+  (counted, key) = each((seen, "(silence)"), (long_run.as_coincidences(seen), "(pulses)"))
+  var lines = long_run.Seen()
+  for at, group in seen.keys() {
+    count = counted.get(group) else 0
+    if count > 0 or group.is_empty() or keeps_zero[at % 3] { lines[group] = count }
+  }
+
+  ignored = picked(tree.detectors(), picks)
+  first = model.unaware_of(ignored, tree.patterns(a))
+  second = model.unaware_of(ignored, tree.patterns(b))
+  file = a.written("a") + b.written("b") + tree.written("tree")
+  arguments = "{each("a b", "b a")} run -l tree {ignoring(ignored)}"
+  outcome = judge_on(file, count_lines(lines, key).join("\n"), arguments)
+  expect outcome.stderr == warning_by_model(first, second, seen_without(ignored, seen), lines)
+
+  // With every 0 written out, the warning goes and nothing else changes.
+  in_full = judge_on(file, count_lines(seen, "(silence)").join("\n"), arguments)
+  expect in_full == CommandResult { stdout: outcome.stdout }
+}

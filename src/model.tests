@@ -247,6 +247,16 @@ pub fn Tree.patterns(self, lamp: Lamp) -> Chances {
   chances
 }
 
+// The chances for someone who can't see the ignored detectors.
+pub fn unaware_of(ignored: [Text], chances: Chances) -> Chances {
+  var others = Chances()
+  for fired, chance in chances {
+    add_chance(edit others, fired.filter(name => not ignored.has(name)), chance)
+  }
+
+  others
+}
+
 pub fn chance_that(chances: Chances, happens: fn([Text]) -> Bool) -> Ratio {
   var total = ratio(0, 1)
   for fired, chance in chances {
