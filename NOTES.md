@@ -18,7 +18,8 @@ None.
 9. A file gives the same answers and messages, saved with LF, CR LF or CR.
 10. If I count as many pulses as `plan` says, and either source is equally likely, `judge` favors the
     wrong one no more often than the risk.
-11. A run gets the same answer whether I write it with `(silence)` or with `(pulses)`.
+11. A run gets the same answer whether I write it with `(silence)` or with `(pulses)`. Only the warning
+    about a forgotten line goes by the lines that I wrote.
 12. A mistake in my counts is refused, and never turned into a verdict.
 13. Ignoring a detector never changes the chance of a coincidence among the others.
 14. An ignored detector's efficiency and false clicks change no answer.
@@ -63,3 +64,5 @@ None.
   `(silence)` and `(pulses)` have no spaces inside their brackets.
 - "Counts that no run could give" are those that contradict each other, such as more of `A + B` than of
   `A` under `(pulses)`. A pattern that neither source can give is no mistake, and rules out both.
+- The warning about a forgotten line goes by the exact expected count, of a source that's ruled out too.
+  It's written before the verdict.

@@ -126,6 +126,12 @@ are the same run:
 An unknown detector, one twice on a line and a group given twice are refused at their line. A run of no
 pulses, and counts that no run could give, are refused at the `(silence)` or `(pulses)` line.
 
+**A forgotten line can turn the verdict around.** So `judge` warns if a row of its table, other than
+`(silence)`, has no line that names just its detectors, though either source expects it 5 times or more.
+There's one warning, on standard error, which names the first such row and says how many there are. If
+the row was never seen, confirm that with a count of 0, as in `A + B: 0`. **A number that's cut short
+can't be noticed:** if the file ends in `A + B: 2` where it should say 20, it's judged as it stands.
+
 A source is ruled out if a pattern was seen that it never gives. Otherwise the **odds** are the chance
 of the counts under the likelier source, divided by that under the other, and favor neither if they
 round to 1. Their last digit may be off by one, but only where they're all but halfway between two.
@@ -159,6 +165,8 @@ The counts needn't be edited, and a run gets the same answer whichever way it's 
 - With `(pulses)`, a line that names an ignored detector is left out.
 - With `(silence)`, it's added to the pattern of its other detectors, since no other line counts those
   pulses. With C ignored, `A + C` adds to `A`, and `C` adds to `(silence)`.
+
+The warning goes by the table that's printed. A line for `A + C` doesn't stand in for one for `A`.
 
 **The bench and the counts are still checked in full,** with the ignored detectors' lines. So counts
 that no run could give are refused, even if only such a line shows it. If you're sure that the bad

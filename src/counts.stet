@@ -10,6 +10,10 @@ import ./statement
 // Pattern p was seen in seen[p] of the pulses.
 pub data Run { seen: List<Nat>, pulses: Nat }
 
+// `has_line[p]` is whether some line names just the detectors of pattern p. Unlike the run, that
+// depends on how the counts were written.
+pub data Counts { run: Run, has_line: List<Bool> }
+
 // The file has neither a (silence) line nor a (pulses) line.
 pub data NoLength {}
 
@@ -22,7 +26,7 @@ data Sheet { key: Key, groups: Map<List<Size>, Nat> }
 
 // The lines may also name the `ignored` detectors. They're checked like any other, but the run has
 // only the patterns of `detectors`.
-pub fn parse(contents: [u8], detectors: [Detector], ignored: [Text] = []) -> Run {
+pub fn parse(contents: [u8], detectors: [Detector], ignored: [Text] = []) -> Counts {
   names = detectors.map(detector => detector.name) + ignored
   Sheet { key, groups } = read_lines(contents, names)
 
@@ -34,17 +38,19 @@ pub fn parse(contents: [u8], detectors: [Detector], ignored: [Text] = []) -> Run
   // Groups are numbered as patterns are. The key is the count of the one that has no detectors.
   var listed: List<Nat> = [key.count]
   for _ in detectors { listed.grow_by(listed.size, Nat.zero()) }
+  var has_line = List.filled(listed.size, false)
   for group, count in groups {
     kept = group[..group.partition_point(at => at < detectors.size)]
+    pattern = kept.sum(at => 1 << at)
+    if kept.size == group.size { has_line[pattern] = true }
 
     // With (pulses), the line for the kept detectors already counts these pulses. With (silence),
     // no other line does.
     if kept.size < group.size and key.kind is :pulses { continue }
-    edit sum = listed[kept.sum(at => 1 << at)]
-    sum = sum.add(count)
+    listed[pattern] = listed[pattern].add(count)
   }
 
-  run_of(listed, detectors.size, key.kind, key.line)
+  Counts { run: run_of(listed, detectors.size, key.kind, key.line), has_line }
 }
 
 // Whether some run gives these coincidence counts. It subtracts as `coincidence.separate_groups`

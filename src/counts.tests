@@ -4,7 +4,7 @@ import ./helpers { nat, optics_of }
 fn reading(contents: [u8]) -> Text { reading_without([], contents) }
 
 fn reading_without(ignored: [Text], contents: [u8]) -> Text {
-  run = parse(contents, optics_of("0 0").detectors, ignored) catch e {
+  Counts { run, .. } = parse(contents, optics_of("0 0").detectors, ignored) catch e {
     return match e {
       Mistake(mistake) => "{mistake.line}: {mistake.message}"
       NoLength(_) => "no length"
@@ -79,7 +79,7 @@ test "counts that aren't UTF-8 are refused for that first" {
 }
 
 test "a layout with no detectors has only silence" {
-  expect parse("(pulses): 3", []).seen == [Nat.from_u64(3)]
+  expect parse("(pulses): 3", []).run.seen == [Nat.from_u64(3)]
   expect parse("A: 3", []) fails Mistake {
     line: 1,
     message: "there's no detector A. The layout has none",

@@ -9,7 +9,7 @@ fn coin(chance: Str) -> Prediction {
 }
 
 fn verdict(first: Str, second: Str, silent: Str, clicked: Str) -> Text {
-  run = counts.parse("(silence): {silent}\nA: {clicked}", optics_of("1").detectors)
+  run = counts.parse("(silence): {silent}\nA: {clicked}", optics_of("1").detectors).run
   match judge(run, coin(first), coin(second)) {
     :rules_out_both => "both out"
     :rules_out(side) => "{side} out"

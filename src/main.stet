@@ -4,7 +4,8 @@ import io
 import system
 import ./bench { Bench }
 import ./clicks { Prediction }
-import ./counts { NoLength, Run }
+import ./counts { Counts, NoLength }
+import ./doubts
 import ./judging
 import ./layout { Layout }
 import ./mistake { Mistake }
@@ -49,6 +50,9 @@ Choice is cli.Cli { layout as "-l --layout NAME", source as "-s --source NAME" }
 Tolerance is cli.Cli { risk as "--risk R" }
 Setup is cli.Cli { layout as "-l --layout NAME" }
 
+// The warning is for standard error.
+data Answer { output: Text, warning: Text? = none }
+
 // The command needs a source, a layout or a detector that the file doesn't have.
 data Missing { message: Text }
 
@@ -66,7 +70,7 @@ fn read_bench(file: cli.File) -> Bench {
   loaded
 }
 
-fn read_counts(file: cli.File, detectors: [Detector], ignored: [Text]) -> Run {
+fn read_counts(file: cli.File, detectors: [Detector], ignored: [Text]) -> Counts {
   contents = io.read(file.path())
   counts.parse(contents, detectors, ignored) catch e {
     message = match e {
@@ -133,14 +137,18 @@ fn judgment(
   layout: Str,
   file: cli.File,
   ignored: [Text],
-) -> Text {
+) -> Answer {
   (a, b) = (source_named(loaded, first), source_named(loaded, second))
   optics = layout_named(loaded, layout).optics()
   counted = read_counts(file, optics.detectors, ignored)
   (from_a, from_b) = (clicks.predict(a, optics), clicks.predict(b, optics))
-  heading = report.verdict_line(judging.judge(counted, from_a, from_b), first, second)
+  heading = report.verdict_line(judging.judge(counted.run, from_a, from_b), first, second)
   columns: List<(Text, Prediction)> = [(first, from_a), (second, from_b)]
-  "{heading}\n\n{report.seen_and_expected(optics.detectors, counted, columns)}"
+  warning = report.warning(optics.detectors, doubts.forgotten_rows(counted, from_a, from_b))
+  Answer {
+    output: "{heading}\n\n{report.seen_and_expected(optics.detectors, counted.run, columns)}",
+    warning: warning.map(message => "{file.text()}: warning: {message}"),
+  }
 }
 
 fn Command.file(self) -> cli.File {
@@ -159,7 +167,7 @@ fn Command.layout(self) -> Str? {
   }
 }
 
-fn run(options: Options) -> Text {
+fn run(options: Options) -> Answer {
   // --no-false-clicks holds for every prediction of every command, and nothing else turns them off.
   claim before clicks.predict(_, optics) {
     if options.no_false_clicks { has_no_false_clicks(optics.detectors) }
@@ -195,16 +203,17 @@ fn run(options: Options) -> Text {
   prove every layout in loaded.layouts { layout.has_none_of(options.ignore) }
 
   match options.command {
-    :patterns(_, choice) => sections(loaded, choice, report.patterns)
-    :coincidences(_, choice) => sections(loaded, choice, report.coincidences)
+    :patterns(_, choice) => Answer { output: sections(loaded, choice, report.patterns) }
+    :coincidences(_, choice) => Answer { output: sections(loaded, choice, report.coincidences) }
     :rank(_, first, second) => {
       scores =
         ranking.rank(loaded.layouts, source_named(loaded, first), source_named(loaded, second))
-      report.ranks(scores, first, second)
+      Answer { output: report.ranks(scores, first, second) }
     }
     :plan(_, first, second, tolerance) => {
       (a, b) = (source_named(loaded, first), source_named(loaded, second))
-      report.plans(planning.plan(loaded.layouts, a, b, tolerance.risk), first, second)
+      plans = planning.plan(loaded.layouts, a, b, tolerance.risk)
+      Answer { output: report.plans(plans, first, second) }
     }
     :judge(_, first, second, file, setup) => {
       judgment(loaded, first, second, setup.layout, file, ignored)
@@ -218,7 +227,7 @@ fn complain(exit_code: u8, message: Str) -> u8 {
 
 fn main() -> u8 {
   options = cli.read<Options>("clicks") catch e { return cli.report(e) }
-  output = run(options) catch e {
+  Answer { output, warning } = run(options) catch e {
     file = options.command.file().text()
     return match e {
       Mistake(mistake) => complain(1, "{file}:{mistake.line}: {mistake.message}")
@@ -228,6 +237,8 @@ fn main() -> u8 {
     }
   }
 
+  // This comes first, so that it's given even if only the verdict is read, as with `| head -1`.
+  if warning is some(message) { Log.line("clicks: {system.unquoted_line(message)}") }
   io.with_stdout(print => print(output)) catch e { return complain(3, "output was lost: {e}") }
   0
 }

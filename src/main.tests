@@ -798,16 +798,18 @@ const twin_lab = """
 
 test "with false clicks off, one coincidence rules out single photons" with scenarios {
   counted = "(silence): 40\nA: 59\nA + B: 1\n"
-  expect judge_on(twin_lab, counted, "single twin run --layout two-way --no-false-clicks")
-    == prints("""
-      The counts rule out single
+  expected = prints("""
+    The counts rule out single
 
-      Only these click  Seen  Expected from single  Expected from twin
-      (silence)         40    40                    16
-      A                 59    30                    33
-      B                 0     30                    33
-      A + B             1     0                     18
-      """)
+    Only these click  Seen  Expected from single  Expected from twin
+    (silence)         40    40                    16
+    A                 59    30                    33
+    B                 0     30                    33
+    A + B             1     0                     18
+    """)
+
+  expect judge_on(twin_lab, counted, "single twin run --layout two-way --no-false-clicks")
+    == CommandResult { ..expected, stderr: warning("B", "1 row") }
 }
 
 test "counts that are as likely from either source favor neither" with scenarios {
@@ -917,8 +919,10 @@ test "judge agrees with dealing out the photons, with (silence) and with (pulses
 
   file = a.written("a") + b.written("b") + tree.written("tree")
   outcome = judge_on(file, count_lines(seen, "(silence)").join("\n"), "a b run -l tree")
-  coincidences = count_lines(long_run.as_coincidences(seen), "(pulses)")
-  expect judge_on(file, coincidences.join("\n"), "a b run -l tree") == outcome
+  expect outcome.stderr == ""
+  coincidences = long_run.as_coincidences(seen)
+  expect judge_on(file, count_lines(coincidences, "(pulses)").join("\n"), "a b run -l tree")
+    == CommandResult { ..outcome, stderr: warning_by_model(first, second, seen, coincidences) }
   expect outcome.stdout.lines()[0] == verdict_by_model(first, second, seen)
 
   rows = rows_of(outcome.stdout, 1)
@@ -1166,22 +1170,25 @@ test "with --ignore, a run is judged as if those detectors had never been there"
   tallies: [u8; 7],
 ) with scenarios {
   ignored = picked(tree.detectors(), picks)
-  var seen = long_run.Seen(), by_others = long_run.Seen()
+  var seen = long_run.Seen()
   for fired, chance in tree.patterns(a) {
     count = if chance.top == 0 { 0 } else { Int(tallies[seen.size % 7]) % 16 + 1 }
     seen[fired] = count
-    by_others.get_or_insert(fired.filter(name => not ignored.has(name)), 0) += count
   }
 
+  by_others = seen_without(ignored, seen)
   sources = a.written("a") + b.written("b")
   cut = sources + tree.written_without("tree", ignored)
   expected = judge_on(cut, count_lines(by_others, "(silence)").join("\n"), "a b run -l tree")
   expect expected.exit_code == 0
 
+  first = model.unaware_of(ignored, tree.patterns(a))
+  second = model.unaware_of(ignored, tree.patterns(b))
   arguments = "a b run -l tree {ignoring(ignored)}"
   for (counted, key) in [(seen, "(silence)"), (long_run.as_coincidences(seen), "(pulses)")] {
     lines = count_lines(counted, key)
-    expect judge_on(sources + tree.written("tree"), lines.join("\n"), arguments) == expected
+    expect judge_on(sources + tree.written("tree"), lines.join("\n"), arguments)
+      == CommandResult { ..expected, stderr: warning_by_model(first, second, by_others, counted) }
   }
 }
 
@@ -1245,6 +1252,30 @@ test "a forgotten line gets a warning, and a count of 0 confirms it" with scenar
   expect judge_on(example, counted, arguments)
     == CommandResult { ..expected, stderr: warning("A + B", "1 row") }
   expect judge_on(example, counted + "B + A: 0", arguments) == expected
+}
+
+test "one warning names the table's first forgotten row, and counts them all" with scenarios {
+  counted = "(pulses): 1000\nA: 100\nB: 100"
+  expect judge_on(example, counted, "heralded laser run -l three-way").stderr
+    == warning("C", "4 rows")
+}
+
+test "the warning goes by either source's exact expected count" with scenarios {
+  (chances, stderr) = each(
+    ("P(0) = 0.95, P(1) = 0.05", warning("A", "1 row")),
+    ("P(0) = 0.950000000001, P(1) = 0.049999999999", ""),
+  )
+
+  file = "source dark: P(0) = 1\nsource dim: {chances}\nlayout direct\ninput -> A\ndetector A"
+  sources = each("dark dim", "dim dark")
+  expect judge_on(file, "(pulses): 100", "{sources} run -l direct").stderr == stderr
+}
+
+test "with --ignore, a row needs a line for just its own detectors" with scenarios {
+  arguments = "heralded laser run -l three-way --ignore C"
+  counted = "(silence): 800\nA: 100\nB: 100\n"
+  expect judge_on(example, counted + "A + B: 1", arguments).stderr == ""
+  expect judge_on(example, counted + "A + B + C: 1", arguments).stderr == warning("A + B", "1 row")
 }
 
 // What becomes of a pattern's count.

@@ -4,6 +4,7 @@ import unicode
 import ./clicks { Prediction }
 import ./coincidence
 import ./counts { Run }
+import ./doubts
 import ./fraction { Fraction }
 import ./judging { Verdict }
 import ./optics { Detector }
@@ -120,13 +121,25 @@ pub fn seen_and_expected(detectors: [Detector], run: Run, sources: [(Text, Predi
   unicode.format_table(rows, [])
 }
 
+// It's none if no rows were forgotten.
+pub fn warning(detectors: [Detector], forgotten: [Size]) -> Text? {
+  first = pattern_name(detectors, try forgotten.min_by(reading_place))
+  "{first} has no line, though a source expects it {doubts.often} times or more "
+    + "({forgotten.size.with_noun("row")} in all). What isn't listed counts 0, and a line with a "
+    + "count of 0 confirms it"
+}
+
 fn row(label: Str, chance: Fraction) -> List<Text> { [label, chance.rounded(), chance.exact()] }
 
-// Patterns with fewer clicks come first, and then those with earlier detectors.
 fn reading_order(pattern_count: Size) -> List<Size> {
   var order = List<Size>.filled_by(pattern_count, pattern => pattern)
-  order.sort_by(pattern => (u64(pattern).count_ones(), ~u64(pattern).reverse_bits()))
+  order.sort_by(reading_place)
   order
+}
+
+// Patterns with fewer clicks come first, and then those with earlier detectors.
+fn reading_place(pattern: Size) -> (Int, u64) {
+  (u64(pattern).count_ones(), ~u64(pattern).reverse_bits())
 }
 
 fn pattern_name(detectors: [Detector], pattern: Size) -> Text {
