@@ -1348,3 +1348,38 @@ test "just the rows that have no line and are expected 5 times get the warning" 
   in_full = judge_on(file, count_lines(seen, "(silence)").join("\n"), arguments)
   expect in_full == CommandResult { stdout: outcome.stdout }
 }
+
+test "counts that room light has spoiled get a note under their huge odds" with scenarios {
+  counted = each(
+    "(pulses): 10000\nA: 1016\nB: 993\nC: 2804\nA + B: 6\nA + C: 205\nB + C: 199\nA + B + C: 1\n",
+    "(silence): 5596\nA: 806\nB: 789\nC: 2401\nA + B: 5\nA + C: 204\nB + C: 198\nA + B + C: 1\n",
+  )
+
+  expect judge_on(example, counted, "heralded laser run --layout three-way") == prints("""
+    The counts favor laser, by 4.69041e189 to 1
+    Note: laser fits badly at C (seen 2401, expected 786.151)
+
+    Only these click  Seen  Expected from heralded  Expected from laser
+    (silence)         5596  6996.97                 7383.6
+    A                 806   995.025                 786.151
+    B                 789   995.025                 786.151
+    C                 2401  995.025                 786.151
+    A + B             5     5.98103                 83.0849
+    A + C             204   5.98103                 83.0849
+    B + C             198   5.98103                 83.0849
+    A + B + C         1     0.014977                8.69515
+    """)
+}
+
+// The verdict and its notes.
+fn heading_of(outcome: CommandResult) -> List<Text> {
+  outcome.stdout.cut_text("\n\n").0.lines().map(line => "{line}")
+}
+
+test "counts that are judged on the wrong layout get a note" with scenarios {
+  counted = "(pulses): 1000\nA: 148\nB: 155\nA + B: 2\n"
+  expect heading_of(judge_on(example, counted, "heralded laser run -l three-way")) == [
+    "The counts favor heralded, by 9.62091e11 to 1",
+    "Note: heralded fits badly at C (seen 0, expected 99.5025)",
+  ]
+}
