@@ -89,3 +89,10 @@ pub fn forgotten(first: Chances, second: Chances, seen: Seen, lines: Seen) -> Li
     not fired.is_empty() and not lines.has(fired) and times.any(n => n.top >= 5 * n.bottom)
   })
 }
+
+// Whether the larger of the seen and the expected count is more than twice the smaller, plus 20.
+pub fn fits_badly(chances: Chances, seen: Seen, fired: [Text]) -> Bool {
+  Ratio { top, bottom } = expected(chances, seen, fired)
+  count = bottom * (seen.get(fired) else panic("every pattern has a count"))
+  max(top, count) > 2 * min(top, count) + 20 * bottom
+}

@@ -1383,3 +1383,38 @@ test "counts that are judged on the wrong layout get a note" with scenarios {
     "Note: heralded fits badly at C (seen 0, expected 99.5025)",
   ]
 }
+
+// The note on the source a or b, given the verdict and the table, which other tests check.
+fn note_by_model(output: Str, name: Str, chances: model.Chances, seen: long_run.Seen) -> Text? {
+  other = if name == "a" { "b" } else { "a" }
+  standing = ["favor {name},", "favor neither source", "rule out {other}."]
+  if not standing.any(words => "{output.lines()[0]}.".contains(words)) { return none }
+
+  rows = long_run.table_rows(chances)
+  row = rows_of(output, 1)[try rows.find_where(fired => long_run.fits_badly(chances, seen, fired))]
+  expected = row[if name == "a" { 2 } else { 3 }]
+  "Note: {name} fits badly at {row[0]} (seen {row[1]}, expected {expected})"
+}
+
+test "each source gets just the note that it should, whichever way the run is written" (
+  tree: Tree,
+  a: Lamp,
+  other: Lamp,
+  picks: Picks,
+  drawn: Drawn,
+) with scenarios {
+  // With the same chances, neither is favored.
+  b = each(other, a)
+  seen = drawn.seen(each(tree.patterns(a), tree.patterns(b)))
+  ignored = picked(tree.detectors(), picks)
+  file = a.written("a") + b.written("b") + tree.written("tree")
+  arguments = "a b run -l tree {ignoring(ignored)}"
+  outcome = judge_on(file, count_lines(seen, "(silence)").join("\n"), arguments)
+  coincidences = count_lines(long_run.as_coincidences(seen), "(pulses)")
+  expect judge_on(file, coincidences.join("\n"), arguments).stdout == outcome.stdout
+
+  expect heading_of(outcome)[1..] == [("a", a), ("b", b)].filter_map(((name, lamp)) => {
+    chances = model.unaware_of(ignored, tree.patterns(lamp))
+    note_by_model(outcome.stdout, name, chances, seen_without(ignored, seen))
+  })
+}
