@@ -23,6 +23,8 @@ None.
 12. A mistake in my counts is refused, and never turned into a verdict.
 13. Ignoring a detector never changes the chance of a coincidence among the others.
 14. An ignored detector's efficiency and false clicks change no answer.
+15. A source that's left standing and fits badly always gets its note, and no other is said to fit badly.
+16. A run gets the same notes whether I write it with `(silence)` or with `(pulses)`.
 
 ## Other rules
 - `rank` goes by the total variation distance between the two sources' click patterns for *one* pulse,
@@ -66,3 +68,4 @@ None.
   `A` under `(pulses)`. A pattern that neither source can give is no mistake, and rules out both.
 - The warning about a forgotten line goes by the exact expected count, of a source that's ruled out too.
   It's written before the verdict.
+- A source that's judged against itself gets its note once.

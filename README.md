@@ -137,7 +137,16 @@ of the counts under the likelier source, divided by that under the other, and fa
 round to 1. Their last digit may be off by one, but only where they're all but halfway between two.
 
 **The odds compare just these two sources, even if neither fits.** Huge odds don't show that the winner
-is right, so see whether the counts in the table are near what it expects.
+is right. So `judge` checks each source that's neither ruled out nor beaten by the odds, which is both if
+neither is favored. A source **fits badly** at a row if the larger of the seen and the exact expected
+count is more than twice the smaller, plus 20. Its first such row is named straight under the verdict:
+
+    $ out/clicks judge examples/lab.bench heralded laser examples/leaky.counts --layout three-way
+    The counts favor laser, by 4.69041e189 to 1
+    Note: laser fits badly at C (seen 2401, expected 786.151)
+
+**A smaller misfit gets no note,** though in a long run it may be far more than chance could give. So
+still see whether the counts in the table are near what the winner expects.
 
 The time goes by the number of patterns, and hardly by the run's length. With a trillion pulses and
 every pattern seen, sixteen detectors take a second, and twenty take about 20 seconds and 600 MB.
@@ -166,7 +175,7 @@ The counts needn't be edited, and a run gets the same answer whichever way it's 
 - With `(silence)`, it's added to the pattern of its other detectors, since no other line counts those
   pulses. With C ignored, `A + C` adds to `A`, and `C` adds to `(silence)`.
 
-The warning goes by the table that's printed. A line for `A + C` doesn't stand in for one for `A`.
+The warning and the notes go by the table that's printed. A line for `A + C` doesn't stand in for one for `A`.
 
 **The bench and the counts are still checked in full,** with the ignored detectors' lines. So counts
 that no run could give are refused, even if only such a line shows it. If you're sure that the bad

@@ -105,6 +105,11 @@ pub fn members(pattern: Size) -> List<Size> {
   positions
 }
 
+// In a table, patterns with fewer clicks come first, and then those with earlier detectors.
+pub fn reading_place(pattern: Size) -> (Int, u64) {
+  (u64(pattern).count_ones(), ~u64(pattern).reverse_bits())
+}
+
 // The common denominator of the detectors' false clicks.
 fn noise_scale(detectors: [Detector]) -> Nat {
   claim result.value() == noise_product(detectors)

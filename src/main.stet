@@ -6,7 +6,7 @@ import ./bench { Bench }
 import ./clicks { Prediction }
 import ./counts { Counts, NoLength }
 import ./doubts
-import ./judging
+import ./judging { Side }
 import ./layout { Layout }
 import ./mistake { Mistake }
 import ./optics { Detector, has_no_false_clicks }
@@ -142,11 +142,22 @@ fn judgment(
   optics = layout_named(loaded, layout).optics()
   counted = read_counts(file, optics.detectors, ignored)
   (from_a, from_b) = (clicks.predict(a, optics), clicks.predict(b, optics))
-  heading = report.verdict_line(judging.judge(counted.run, from_a, from_b), first, second)
+  verdict = judging.judge(counted.run, from_a, from_b)
   columns: List<(Text, Prediction)> = [(first, from_a), (second, from_b)]
+
+  var heading: List<Text> = [report.verdict_line(verdict, first, second)]
+  for side in Side.all {
+    (name, prediction) = columns[Int(side)]
+    note = doubts.note_on(side, verdict, counted.run, prediction) else continue
+
+    // A source has one note, even if it's judged against itself.
+    heading.push_unique(report.note_line(note, name, optics.detectors, counted.run, prediction))
+  }
+
+  rows = report.seen_and_expected(optics.detectors, counted.run, columns)
   warning = report.warning(optics.detectors, doubts.forgotten_rows(counted, from_a, from_b))
   Answer {
-    output: "{heading}\n\n{report.seen_and_expected(optics.detectors, counted.run, columns)}",
+    output: "{heading.join("\n")}\n\n{rows}",
     warning: warning.map(message => "{file.text()}: warning: {message}"),
   }
 }

@@ -800,6 +800,7 @@ test "with false clicks off, one coincidence rules out single photons" with scen
   counted = "(silence): 40\nA: 59\nA + B: 1\n"
   expected = prints("""
     The counts rule out single
+    Note: twin fits badly at B (seen 0, expected 33)
 
     Only these click  Seen  Expected from single  Expected from twin
     (silence)         40    40                    16
@@ -1382,6 +1383,79 @@ test "counts that are judged on the wrong layout get a note" with scenarios {
     "The counts favor heralded, by 9.62091e11 to 1",
     "Note: heralded fits badly at C (seen 0, expected 99.5025)",
   ]
+}
+
+test "a forgotten line can get both a note and the warning" with scenarios {
+  counted = "(silence): 7380\nA: 790\nB: 781\nC: 788\nA + B: 85\nA + C: 80\nA + B + C: 9\n"
+  expected = prints("""
+    The counts favor laser, by 2.62584e144 to 1
+    Note: laser fits badly at B + C (seen 0, expected 82.362)
+
+    Only these click  Seen  Expected from heralded  Expected from laser
+    (silence)         7380  6936.09                 7319.36
+    A                 790   986.368                 779.312
+    B                 781   986.368                 779.312
+    C                 788   986.368                 779.312
+    A + B             85    5.929                   82.362
+    A + C             80    5.929                   82.362
+    B + C             0     5.929                   82.362
+    A + B + C         9     0.0148467               8.6195
+    """)
+
+  expect judge_on(example, counted, "heralded laser run --layout three-way")
+    == CommandResult { ..expected, stderr: warning("B + C", "1 row") }
+}
+
+const dim_lab = """
+  source dim: P(0) = 0.9, P(1) = 0.1
+  source bright: P(0) = 0.1, P(1) = 0.9
+
+  layout direct
+    input -> A
+    detector A
+  """
+
+test "a count of just twice what's expected plus 20 gets no note, nor does the beaten source"
+    with scenarios {
+  expect judge_on(dim_lab, "(pulses): 100\nA: 40\n", "dim bright run --layout direct") == prints("""
+    The counts favor dim, by 1.21577e19 to 1
+
+    Only these click  Seen  Expected from dim  Expected from bright
+    (silence)         60    90                 10
+    A                 40    10                 90
+    """)
+}
+
+test "a misfit goes by the exact expected count, whether it's the smaller or the larger"
+    with scenarios {
+  (chances, clicks, notes) = each(
+    ("P(0) = 0.9, P(1) = 0.1", 41, "(seen 41, expected 10)"),
+    ("P(0) = 0.900000000001, P(1) = 0.099999999999", 40, "(seen 40, expected 10)"),
+    ("P(0) = 0.6, P(1) = 0.4", 10, ""),
+    ("P(0) = 0.599999999999, P(1) = 0.400000000001", 10, "(seen 10, expected 40)"),
+  )
+
+  file = "source dark: P(0) = 1\nsource dim: {chances}\nlayout direct\ninput -> A\ndetector A"
+  heading = heading_of(judge_on(file, "(pulses): 100\nA: {clicks}", "dim dark run -l direct"))
+  expect heading.filter_map(line => line.strip_prefix("Note: dim fits badly at A ")).join("")
+    == notes
+}
+
+test "when neither source is favored, both are checked" with scenarios {
+  expect judge_on(dim_lab, "(silence): 50\nA: 50\n", "dim bright run --layout direct") == prints("""
+    The counts favor neither source
+    Note: dim fits badly at A (seen 50, expected 10)
+    Note: bright fits badly at (silence) (seen 50, expected 10)
+
+    Only these click  Seen  Expected from dim  Expected from bright
+    (silence)         50    90                 10
+    A                 50    10                 90
+    """)
+}
+
+test "a source that's judged against itself has one note" with scenarios {
+  expect heading_of(judge_on(dim_lab, "(silence): 50\nA: 50\n", "dim dim run -l direct"))
+    == ["The counts favor neither source", "Note: dim fits badly at A (seen 50, expected 10)"]
 }
 
 // The note on the source a or b, given the verdict and the table, which other tests check.

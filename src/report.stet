@@ -1,10 +1,10 @@
 // Lays out the results as tables. The exact fraction comes last, since it can be very long.
 import big { Nat }
 import unicode
-import ./clicks { Prediction }
+import ./clicks { Prediction, reading_place }
 import ./coincidence
 import ./counts { Run }
-import ./doubts
+import ./doubts { Note }
 import ./fraction { Fraction }
 import ./judging { Verdict }
 import ./optics { Detector }
@@ -104,21 +104,33 @@ pub fn verdict_line(verdict: Verdict, first: Str, second: Str) -> Text {
   }
 }
 
+pub fn note_line(
+  note: Note,
+  name: Str,
+  detectors: [Detector],
+  run: Run,
+  prediction: Prediction,
+) -> Text {
+  (label, seen) = (pattern_name(detectors, note.row), run.seen[note.row])
+  expected = expected_cell(run, prediction, note.row)
+  "Note: {name} fits badly at {label} (seen {seen}, expected {expected})"
+}
+
 // How often each pattern was seen, and how often each of the named sources would give it.
 pub fn seen_and_expected(detectors: [Detector], run: Run, sources: [(Text, Prediction)]) -> Text {
   var rows: List<List<Text>> = [["Only these click", "Seen"]]
   for (name, _) in sources { rows[0].push("Expected from {name}") }
   for pattern in reading_order(run.seen.size) {
     var cells: List<Text> = [pattern_name(detectors, pattern), run.seen[pattern].decimal()]
-    for (_, prediction) in sources {
-      expected = prediction.weights[pattern].mul(run.pulses)
-      cells.push(fraction.rounded_quotient(expected, prediction.whole))
-    }
-
+    for (_, prediction) in sources { cells.push(expected_cell(run, prediction, pattern)) }
     rows.push(cells)
   }
 
   unicode.format_table(rows, [])
+}
+
+fn expected_cell(run: Run, prediction: Prediction, pattern: Size) -> Text {
+  fraction.rounded_quotient(prediction.weights[pattern].mul(run.pulses), prediction.whole)
 }
 
 // It's none if no rows were forgotten.
@@ -135,11 +147,6 @@ fn reading_order(pattern_count: Size) -> List<Size> {
   var order = List<Size>.filled_by(pattern_count, pattern => pattern)
   order.sort_by(reading_place)
   order
-}
-
-// Patterns with fewer clicks come first, and then those with earlier detectors.
-fn reading_place(pattern: Size) -> (Int, u64) {
-  (u64(pattern).count_ones(), ~u64(pattern).reverse_bits())
 }
 
 fn pattern_name(detectors: [Detector], pattern: Size) -> Text {
