@@ -1458,6 +1458,27 @@ test "a source that's judged against itself has one note" with scenarios {
     == ["The counts favor neither source", "Note: dim fits badly at A (seen 50, expected 10)"]
 }
 
+test "a source that one stray pulse rules out gets the reason" with scenarios {
+  counted = "(silence): 699697\nA: 99700\nB: 99700\nC: 99700\n"
+    + "A + B: 400\nA + C: 400\nB + C: 400\nA + B + C: 1\n"
+  arguments = "laser heralded run --layout three-way --no-false-clicks"
+  expect judge_on(example, counted, arguments) == prints("""
+    The counts rule out heralded
+    Note: laser fits badly at A + B (seen 400, expected 8159.98)
+    Note: heralded never gives A + B + C (seen 1)
+
+    Only these click  Seen    Expected from laser  Expected from heralded
+    (silence)         699697  740578               701799
+    A                 99700   78031.8              98999.8
+    B                 99700   78031.8              98999.8
+    C                 99700   78031.8              98999.8
+    A + B             400     8159.98              399.999
+    A + C             400     8159.98              399.999
+    B + C             400     8159.98              399.999
+    A + B + C         1       844.798              0
+    """)
+}
+
 // The note on the source a or b, given the verdict and the table, which other tests check.
 fn note_by_model(output: Str, name: Str, chances: model.Chances, seen: long_run.Seen) -> Text? {
   other = if name == "a" { "b" } else { "a" }
