@@ -90,6 +90,10 @@ pub fn forgotten(first: Chances, second: Chances, seen: Seen, lines: Seen) -> Li
   })
 }
 
+pub fn rules_out(chances: Chances, seen: Seen, fired: [Text]) -> Bool {
+  seen.get(fired) != 0 and expected(chances, seen, fired).top == 0
+}
+
 // Whether the larger of the seen and the expected count is more than twice the smaller, plus 20.
 pub fn fits_badly(chances: Chances, seen: Seen, fired: [Text]) -> Bool {
   Ratio { top, bottom } = expected(chances, seen, fired)

@@ -1481,11 +1481,16 @@ test "a source that one stray pulse rules out gets the reason" with scenarios {
 
 // The note on the source a or b, given the verdict and the table, which other tests check.
 fn note_by_model(output: Str, name: Str, chances: model.Chances, seen: long_run.Seen) -> Text? {
+  rows = long_run.table_rows(chances)
+  if rows.find_where(fired => long_run.rules_out(chances, seen, fired)) is some(at) {
+    row = rows_of(output, 1)[at]
+    return "Note: {name} never gives {row[0]} (seen {row[1]})"
+  }
+
   other = if name == "a" { "b" } else { "a" }
   standing = ["favor {name},", "favor neither source", "rule out {other}."]
   if not standing.any(words => "{output.lines()[0]}.".contains(words)) { return none }
 
-  rows = long_run.table_rows(chances)
   row = rows_of(output, 1)[try rows.find_where(fired => long_run.fits_badly(chances, seen, fired))]
   expected = row[if name == "a" { 2 } else { 3 }]
   "Note: {name} fits badly at {row[0]} (seen {row[1]}, expected {expected})"
