@@ -132,9 +132,15 @@ There's one warning, on standard error, which names the first such row and says 
 the row was never seen, confirm that with a count of 0, as in `A + B: 0`. **A number that's cut short
 can't be noticed:** if the file ends in `A + B: 2` where it should say 20, it's judged as it stands.
 
-A source is ruled out if a pattern was seen that it never gives. Otherwise the **odds** are the chance
-of the counts under the likelier source, divided by that under the other, and favor neither if they
-round to 1. Their last digit may be off by one, but only where they're all but halfway between two.
+A source is ruled out if a pattern was seen that it never gives. With false clicks off or left out of the
+bench, one stray pulse can do that to the true source, so a note names the first such row:
+
+    The counts rule out heralded
+    Note: heralded never gives A + B + C (seen 1)
+
+If neither is ruled out, the **odds** are the chance of the counts under the likelier source, divided by
+that under the other, and favor neither if they round to 1. Their last digit may be off by one, but only
+where they're all but halfway between two.
 
 **The odds compare just these two sources, even if neither fits.** Huge odds don't show that the winner
 is right. So `judge` checks each source that's neither ruled out nor beaten by the odds, which is both if
@@ -146,7 +152,8 @@ count is more than twice the smaller, plus 20. Its first such row is named strai
     Note: laser fits badly at C (seen 2401, expected 786.151)
 
 **A smaller misfit gets no note,** though in a long run it may be far more than chance could give. So
-still see whether the counts in the table are near what the winner expects.
+still see whether the counts in the table are near what the winner expects. A source has one note at
+most, and the notes are in the command line's order of the sources.
 
 The time goes by the number of patterns, and hardly by the run's length. With a trillion pulses and
 every pattern seen, sixteen detectors take a second, and twenty take about 20 seconds and 600 MB.

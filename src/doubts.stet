@@ -23,13 +23,16 @@ fn expects_often(prediction: Prediction, row: Size, pulses: Nat) -> Bool {
   prediction.weights[row].mul(pulses).compare(prediction.whole.mul(Nat.from_u64(often))) >= 0
 }
 
-// The table's first row at which a source fits badly.
-pub data Note { row: Size }
+// What's said of a source, with the table's first row that shows it.
+pub type Note = never_gives(Size) | fits_badly(Size)
 
 // `prediction` is that of the source on this side of the verdict.
 pub fn note_on(side: Side, verdict: Verdict, run: Run, prediction: Prediction) -> Note? {
-  if not is_left_standing(side, verdict) { return none }
-  Note { row: try first_row(run, row => fits_badly(run, prediction, row)) }
+  if is_left_standing(side, verdict) {
+    :fits_badly(try first_row(run, row => fits_badly(run, prediction, row)))
+  } else {
+    :never_gives(try first_row(run, row => judging.is_ruled_out_by(run, prediction, row)))
+  }
 }
 
 // It's neither ruled out nor beaten by the odds.

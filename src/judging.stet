@@ -38,11 +38,15 @@ fn is_ruled_out(run: Run, prediction: Prediction) -> Bool {
   proved require run.seen.size == prediction.weights.size
   claim result == contradicts(run, prediction)
 
-  for pattern, count in run.seen {
-    if not count.is_zero() and prediction.weights[pattern].is_zero() { return true }
+  for pattern in 0..run.seen.size {
+    if is_ruled_out_by(run, prediction, pattern) { return true }
   }
 
   false
+}
+
+pub fn is_ruled_out_by(run: Run, prediction: Prediction, pattern: Size) -> Bool {
+  not run.seen[pattern].is_zero() and prediction.weights[pattern].is_zero()
 }
 
 // The odds themselves could have trillions of digits, so this adds up their logarithm. Each pulse

@@ -800,6 +800,7 @@ test "with false clicks off, one coincidence rules out single photons" with scen
   counted = "(silence): 40\nA: 59\nA + B: 1\n"
   expected = prints("""
     The counts rule out single
+    Note: single never gives A + B (seen 1)
     Note: twin fits badly at B (seen 0, expected 33)
 
     Only these click  Seen  Expected from single  Expected from twin
@@ -1477,6 +1478,38 @@ test "a source that one stray pulse rules out gets the reason" with scenarios {
     B + C             400     8159.98              399.999
     A + B + C         1       844.798              0
     """)
+}
+
+test "when both are ruled out, each gets the table's first row that does it" with scenarios {
+  file = concat(["source single: P(1) = 1\nsource twin: P(2) = 1\n", example])
+  counted = "(pulses): 100\nA: 25\nB: 24\nC: 26\nA + B: 2\nA + C: 5\nB + C: 6\nA + B + C: 2\n"
+  expect judge_on(file, counted, "twin single run --layout three-way --no-false-clicks")
+    == prints("""
+      The counts rule out both sources
+      Note: twin never gives A + B + C (seen 2)
+      Note: single never gives A + C (seen 3)
+
+      Only these click  Seen  Expected from twin  Expected from single
+      (silence)         36    16                  40
+      A                 20    20                  20
+      B                 18    20                  20
+      C                 17    20                  20
+      A + B             0     8                   0
+      A + C             3     8                   0
+      B + C             4     8                   0
+      A + B + C         2     0                   0
+      """)
+}
+
+test "a note names a single detector ahead of a pair of earlier ones" with scenarios {
+  file = concat(["source dark: P(0) = 1\n", example])
+  counted = "(silence): 900\nA + B: 50\nC: 50"
+  (option, note) = each(
+    ("", "Note: dark fits badly at C (seen 50, expected 0.998001)"),
+    ("--no-false-clicks", "Note: dark never gives C (seen 50)"),
+  )
+
+  expect heading_of(judge_on(file, counted, "dark dark run -l three-way {option}"))[1..] == [note]
 }
 
 // The note on the source a or b, given the verdict and the table, which other tests check.

@@ -111,9 +111,12 @@ pub fn note_line(
   run: Run,
   prediction: Prediction,
 ) -> Text {
-  (label, seen) = (pattern_name(detectors, note.row), run.seen[note.row])
-  expected = expected_cell(run, prediction, note.row)
-  "Note: {name} fits badly at {label} (seen {seen}, expected {expected})"
+  match note {
+    :never_gives(at) =>
+      "Note: {name} never gives {pattern_name(detectors, at)} (seen {run.seen[at]})"
+    :fits_badly(at) => "Note: {name} fits badly at {pattern_name(detectors, at)} "
+      + "(seen {run.seen[at]}, expected {expected_cell(run, prediction, at)})"
+  }
 }
 
 // How often each pattern was seen, and how often each of the named sources would give it.
