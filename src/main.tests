@@ -1551,3 +1551,19 @@ test "each source gets just the note that it should, whichever way the run is wr
     note_by_model(outcome.stdout, name, chances, seen_without(ignored, seen))
   })
 }
+
+const no_such_run = "no run could give these counts. With (pulses), a line counts every pulse in "
+  + "which at least its detectors clicked, and a group that isn't listed counts 0"
+
+// What's added to that if only the lines that name these ignored detectors stand in the way.
+fn advice_on(names: Str) -> Text {
+  ". They'd be accepted without the lines that name an ignored detector ({names}). "
+    + "Check the other counts before deleting those lines"
+}
+
+test "a refusal says when an ignored detector's lines caused it" with scenarios {
+  counted =
+    "(pulses): 10000\nA: 1016\nB: 993\nC: 9900\nA + B: 6\nA + C: 205\nB + C: 199\nA + B + C: 1\n"
+  expect judge_on(example, counted, "heralded laser run --layout three-way --ignore C")
+    == refuses(1, "run:1: {no_such_run}{advice_on("C")}")
+}
