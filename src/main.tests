@@ -1567,3 +1567,33 @@ test "a refusal says when an ignored detector's lines caused it" with scenarios 
   expect judge_on(example, counted, "heralded laser run --layout three-way --ignore C")
     == refuses(1, "run:1: {no_such_run}{advice_on("C")}")
 }
+
+test "a refusal points to the ignored detectors just when deleting their lines would end it" (
+  tree: Tree,
+  picks: Picks,
+  drawn: Drawn,
+  slips: [(u8, u16); 2],
+) with scenarios {
+  lamp = Lamp { counts: [0, 1, 2, 3, 4] }
+  seen = drawn.seen(tree.patterns(lamp))
+  var lines = long_run.as_coincidences(seen)
+  for (pick, count) in slips[..each(1, 2)] { lines[seen.keys()[Int(pick) % seen.size]] = count }
+
+  ignored = Set.of(picked(tree.detectors(), picks)).keys()
+  var others = copy lines
+  others.retain((group, _) => not group.any(name => ignored.has(name)))
+
+  (file, arguments) = (lamp.written("a") + tree.written("tree"), "a a run -l tree")
+  counted = count_lines(lines, "(pulses)").join("\n")
+  outcome = judge_on(file, counted, "{arguments} {ignoring(ignored)}")
+  plain = judge_on(file, counted, arguments)
+  if plain.exit_code == 0 {
+    expect outcome.exit_code == 0
+  } else if judge_on(file, count_lines(others, "(pulses)").join("\n"), arguments).exit_code == 0 {
+    named = ignored.filter(name => lines.any((group, _) => group.has(name)))
+    line = 1 + (lines.keys().find([]) else panic("there's a (pulses) line"))
+    expect outcome == refuses(1, "run:{line}: {no_such_run}{advice_on(named.join(", "))}")
+  } else {
+    expect outcome == plain
+  }
+}
