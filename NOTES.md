@@ -1,7 +1,10 @@
 # Notes
 
 ## Open questions about the spec
-None.
+- **Should a line that's wrong in itself also get the advice about ignored detectors?** Only "no run
+  could give these counts" gets it. With C ignored, `C: 12x` or a second `C` line is refused with its own
+  number and message, which already point to C. Under `(silence)`, deleting C's lines would also drop
+  pulses from the run.
 
 ## Rules that must always hold
 1. One photon never fires two detectors when false clicks are turned off.

@@ -185,8 +185,10 @@ The counts needn't be edited, and a run gets the same answer whichever way it's 
 The warning and the notes go by the table that's printed. A line for `A + C` doesn't stand in for one for `A`.
 
 **The bench and the counts are still checked in full,** with the ignored detectors' lines. So counts
-that no run could give are refused, even if only such a line shows it. If you're sure that the bad
-detector's counter is at fault, delete all the lines that name it from a `(pulses)` file.
+that no run could give are refused, even if only such a line shows it. If they'd be accepted without
+those lines, the message says so, and names the ignored detectors that are on them. Check the other
+counts first, since the slip may be in one of those. If you're sure that the bad detector's counter is
+at fault, delete all the lines that name it from a `(pulses)` file.
 
 ## What's proved and what's tested
 

@@ -32,7 +32,9 @@ pub fn parse(contents: [u8], detectors: [Detector], ignored: [Text] = []) -> Cou
 
   // A slip in a good detector's count may show only in a line that's about to be left out.
   if key.kind is :pulses and not ignored.is_empty() {
-    if not can_coincide(key.count, groups, names.size) { fail impossible_counts(key.line) }
+    if not can_coincide(key.count, groups, names.size) {
+      fail impossible_with_ignored(key, groups, detectors.size, ignored)
+    }
   }
 
   // Groups are numbered as patterns are. The key is the count of the one that has no detectors.
@@ -76,6 +78,31 @@ fn impossible_counts(line: Int) -> Mistake {
   message = "no run could give these counts. With (pulses), a line counts every pulse in which "
     + "at least its detectors clicked, and a group that isn't listed counts 0"
   Mistake { line, message }
+}
+
+// Says so if only the lines that name ignored detectors stand in the way. Those detectors'
+// positions begin at `kept_count`.
+fn impossible_with_ignored(
+  key: Key,
+  groups: Map<List<Size>, Nat>,
+  kept_count: Size,
+  ignored: [Text],
+) -> Mistake {
+  var others = Map<List<Size>, Nat>(), on_a_line = Set<Size>()
+  for group, count in groups {
+    if group.all(at => at < kept_count) { others[group] = count } else { on_a_line.extend(group) }
+  }
+
+  Mistake { line, message } = impossible_counts(key.line)
+  if key.count.is_zero() or not can_coincide(key.count, others, kept_count) {
+    return Mistake { line, message }
+  }
+
+  names =
+    on_a_line.keys().filter(at => at >= kept_count).sorted().map(at => ignored[at - kept_count])
+  advice = "They'd be accepted without the lines that name an ignored detector "
+    + "({names.join(", ")}). Check the other counts before deleting those lines"
+  Mistake { line, message: "{message}. {advice}" }
 }
 
 // Whether a run with these counts of each pattern would be written down as `listed`.

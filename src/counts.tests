@@ -115,6 +115,18 @@ test "counts that no run could give are refused, though only an ignored detector
     .starts_with("2: no run could give these counts")
 }
 
+test "a refusal names the ignored detectors that have lines, if the rest would be accepted" {
+  (counted, ending) = each(
+    ("(pulses): 10\nE: 11\nA + C: 0", "(C, E). Check the other counts before deleting those lines"),
+    ("(pulses): 10\nA: 1\nA + D: 1", "(D). Check the other counts before deleting those lines"),
+    ("(pulses): 10\nA: 11\nC: 11", "a group that isn't listed counts 0"),
+    ("(pulses): 0\nC: 1", "a group that isn't listed counts 0"),
+  )
+
+  refusal = reading_without(["C", "D", "E"], counted)
+  expect refusal.starts_with("1: no run could give these counts") and refusal.ends_with(ending)
+}
+
 test "the check among listed groups agrees with the one among all groups" (
   tallies: [u8; 16],
   slip: u8,

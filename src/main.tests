@@ -835,9 +835,8 @@ test "counts that are as likely from either source favor neither" with scenarios
 
 test "counts that no run could give are refused at their (pulses)" with scenarios {
   counted = "A: 70\nB: 60\n(pulses): 100\nA + B: 20\n"
-  message = "run:3: no run could give these counts. With (pulses), a line counts every pulse in "
-    + "which at least its detectors clicked, and a group that isn't listed counts 0"
-  expect judge_on(twin_lab, counted, "single twin run --layout two-way") == refuses(1, message)
+  expect judge_on(twin_lab, counted, "single twin run --layout two-way")
+    == refuses(1, "run:3: {no_such_run}")
 }
 
 test "judge's refusals name the file that's at fault" with scenarios {
@@ -1123,9 +1122,10 @@ test "a run with a dead detector is judged by the others" with scenarios {
 
 test "a slip that only an ignored detector's line shows gets no verdict" with scenarios {
   counted = "(pulses): 10000\nA: 101\nB: 993\nC: 2804\nA + B: 6\nA + C: 205\nB + C: 199\n"
-  expected = judge_on(example, counted, "heralded laser run -l three-way")
-  expect expected.exit_code == 1
-  expect judge_on(example, counted, "heralded laser run -l three-way --ignore C") == expected
+  expect judge_on(example, counted, "heralded laser run -l three-way")
+    == refuses(1, "run:1: {no_such_run}")
+  expect judge_on(example, counted, "heralded laser run -l three-way --ignore C")
+    == refuses(1, "run:1: {no_such_run}{advice_on("C")}")
 }
 
 // Up to three of the detectors, which may repeat.
