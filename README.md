@@ -241,6 +241,12 @@ Judging:
   lines that name an ignored detector is only tested, and they can get the counts refused.
 - A source is ruled out exactly when a pattern was seen whose chance for it is 0. The odds, and which
   source they favor, are only tested.
+- A source gets a note that it never gives a row exactly when it's ruled out. The row that's named was
+  seen, and has chance 0.
+- A source gets a note that it fits badly exactly when it does, by the rule above, and is neither ruled
+  out nor beaten by the odds. It fits badly at the row that's named.
+- The rows that are warned of are just those, other than silence, that either source expects 5 times or
+  more and for which no line was found. Finding each row's line is only tested.
 
 Fractions:
 - Sums, products and comparisons are exact.
@@ -256,7 +262,10 @@ Fractions:
   among the others, and that an ignored detector's numbers change nothing that's printed.
 - The number of pulses and the odds, with the square roots and logarithms behind them, and that a
   planned run keeps to its risk.
-- The other refusals, and every refusal's wording, line and exit code.
+- That a note or the warning names the table's *first* such row, the warning's number of rows, and the
+  notes' words and order. That a run gets the same notes whichever way it's written.
+- The other refusals, and every refusal's wording, line and exit code. That includes when one points to
+  the ignored detectors.
 - Picking the sources and layouts that a command names.
 - All that's done to print a table: its labels, the order of its rows and of tied layouts, which number
   goes in which cell, writing a coincidence's sum as a fraction, rounding, correlations, expected
@@ -273,6 +282,7 @@ from which they were cut.
 For `plan`, the model raises the overlap to the power n, and for `judge` it multiplies out the chances
 of a run that's written both ways. On eight small benches, every run of the planned length is judged,
 and the chances of the wrong verdicts are added up. The longest runs are checked against known values.
+The model also says which notes and warning a generated run should get, with and without `--ignore`.
 
 **Checked on every run,** by stopping the program before it prints: the detectors together catch no more
 light than enters, a false click's chance is at most one, a source's chances still total one over their
