@@ -145,19 +145,21 @@ fn judgment(
   verdict = judging.judge(counted.run, from_a, from_b)
   columns: List<(Text, Prediction)> = [(first, from_a), (second, from_b)]
 
-  var heading: List<Text> = [report.verdict_line(verdict, first, second)]
+  var lines: List<Text> = [report.verdict_line(verdict, first, second)]
   for side in Side.all {
     (name, prediction) = columns[Int(side)]
     note = doubts.note_on(side, verdict, counted.run, prediction) else continue
 
     // A source has one note, even if it's judged against itself.
-    heading.push_unique(report.note_line(note, name, optics.detectors, counted.run, prediction))
+    lines.push_unique(report.note_line(note, name, optics.detectors, counted.run, prediction))
   }
 
-  rows = report.seen_and_expected(optics.detectors, counted.run, columns)
+  heading = lines.join("\n")
   warning = report.warning(optics.detectors, doubts.forgotten_rows(counted, from_a, from_b))
+
+  // The table isn't given a name, since that would keep a second copy of it in memory.
   Answer {
-    output: "{heading.join("\n")}\n\n{rows}",
+    output: "{heading}\n\n{report.seen_and_expected(optics.detectors, counted.run, columns)}",
     warning: warning.map(message => "{file.text()}: warning: {message}"),
   }
 }

@@ -63,6 +63,20 @@ cmp out from-only
 # A pattern of k clicks is (8 + k) / 16 times as likely from dim as from dark.
 expect_line 'The counts favor dark, by 4.17499e3818675603 to 1'
 
+# dark expects every pattern just as often as it was seen.
+if grep -q '^Note' out || [ -s err ]; then echo 'a perfect fit was doubted'; exit 1; fi
+
+# With all the other lines forgotten, there's still one note and one warning.
+grep '^(pulses)' at-least > forgetful
+(ulimit -t 10; expect_exit 0 judge noisy dim dark forgetful --layout wide)
+expect_line 'Note: dark fits badly at (silence) (seen 1099511627776, expected 1.67772e7)'
+[ "$(wc -l < err)" -eq 1 ]
+grep -q 'warning: p16 has no line.*(65,535 rows in all)' err
+
+# A warning that can't be written changes neither the output nor the exit code.
+"$PROGRAM" judge noisy dim dark forgetful --layout wide > unwarned 2> /dev/full
+cmp out unwarned
+
 # Both ways of writing the run still agree when half of the detectors are ignored.
 odd=$(seq -f '--ignore p%g' 17 2 31)
 (ulimit -t 10; expect_exit 0 judge noisy dim dark only --layout wide $odd; mv out from-only)
