@@ -48,7 +48,8 @@ command. Chances are per pulse, and decimals are rounded to six significant digi
 - **Right guess** is how often you'd name the source from one pulse, if either was equally likely.
 
 The exit code is 1 for a mistake in the bench file or the counts, or a name that the bench doesn't
-have, 2 for a wrong command line or an unreadable file, and 3 if output was lost.
+have, 2 for a wrong command line or an unreadable file, 3 if output was lost, and 102 if memory ran out.
+A note or a warning doesn't change it.
 
 ## Describing a bench
 
@@ -75,8 +76,18 @@ it needs a space or a tab before it, and a space, a tab or the line's end after 
 `detector A: efficiency 60%  # serial 1043` instead.
 
 Each detector doubles the work, and longer numbers add to it. With numbers of about three digits,
-sixteen detectors take about a second, and twenty take up to half a minute and 1.3 GB. A sweep of
-100,000 small layouts is ranked in two seconds.
+sixteen detectors take a second or two. Twenty along a chain of splitters take 20 seconds to a minute
+and 2.1 GB for one source, and other benches may take more. A sweep of 100,000 small layouts is ranked
+in two seconds.
+
+Photons cost too, by about the square of the largest number that a source lists. Behind a dark filter
+and two detectors, 10,000 take a second and 110 MB, 30,000 take 12 to 20 seconds and 900 MB, and 100,000
+take three minutes and 12 GB.
+
+**There's no limit on either, so a run can use up the memory.** If it's refused more, it stops with exit
+code 102, and writes "The program ran out of memory" and a stack trace to standard error. Or the system
+may kill it first, with no message from `clicks`, which a shell shows as `Killed` or exit code 137.
+Nothing is printed until all is worked out, so a run that ends while it's calculating leaves no table.
 
 ## Planning a long run
 
@@ -156,7 +167,7 @@ still see whether the counts in the table are near what the winner expects. A so
 most, and the notes are in the command line's order of the sources.
 
 The time goes by the number of patterns, and hardly by the run's length. With a trillion pulses and
-every pattern seen, sixteen detectors take a second, and twenty take about 20 seconds and 600 MB.
+every pattern seen, sixteen detectors take a second, and twenty take about 20 seconds and 850 MB.
 
 ## Ignoring a detector that has gone bad
 
