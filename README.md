@@ -41,6 +41,8 @@ Build it with `stet release -o out/clicks`, and try it on [examples/lab.bench](e
 Without `--layout` or `--source`, you get them all. `--no-false-clicks` and `--ignore` work with every
 command. Chances are per pulse, and decimals are rounded to six significant digits.
 
+- A **pattern** is the detectors that click in a pulse while the rest stay silent. A **coincidence**
+  counts the pulses in which some detectors all click, whatever the others do.
 - **Correlation** is a coincidence's chance divided by what independent detectors would give. For two
   detectors it's the measured g(2): near 0 for single photons, and 1 for a laser.
 - **Difference** is half the sum of the gaps between the two sources' pattern chances (their total
@@ -65,7 +67,8 @@ A note or a warning doesn't change it.
 
 A file may have any number of sources and layouts. Two beams may not enter the same part, since they
 could interfere, and the calculation leaves that out. The file has to be UTF-8, even in its comments.
-Lines may end in LF, CR LF or CR, in any mixture, and a comment ends with its line.
+Lines may end in LF, CR LF or CR, in any mixture, and a comment ends with its line. To turn a false
+click rate in hertz into a chance per pulse, multiply it by the counting window.
 
 A `#` with nothing but spaces or tabs before it begins a comment, whatever follows it. After other text,
 it needs a space or a tab before it, and a space, a tab or the line's end after it. Within a comment, a
