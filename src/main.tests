@@ -2,7 +2,7 @@
 import big { Nat }
 import server/scenarios { CommandResult, run_command }
 import ./fraction
-import ./long_run
+import ./long_run { warning_about }
 import ./model { Lamp, Tree }
 
 const lab = """
@@ -811,7 +811,7 @@ test "with false clicks off, one coincidence rules out single photons" with scen
     """)
 
   expect judge_on(twin_lab, counted, "single twin run --layout two-way --no-false-clicks")
-    == CommandResult { ..expected, stderr: warning("B", "1 row") }
+    == CommandResult { ..expected, stderr: warning_about("B", "1 row") }
 }
 
 test "counts that are as likely from either source favor neither" with scenarios {
@@ -880,26 +880,6 @@ fn count_lines(counted: long_run.Seen, key: Str) -> List<Text> {
   )
 }
 
-fn verdict_by_model(first: model.Chances, second: model.Chances, seen: long_run.Seen) -> Text {
-  (a, b) = (long_run.likelihood(first, seen), long_run.likelihood(second, seen))
-  if a.top.is_zero() and b.top.is_zero() { return "The counts rule out both sources" }
-  if a.top.is_zero() { return "The counts rule out a" }
-  if b.top.is_zero() { return "The counts rule out b" }
-
-  (for_a, for_b) = (a.top.mul(b.bottom), b.top.mul(a.bottom))
-  (name, odds) = if for_a.compare(for_b) > 0 {
-    ("a", fraction.rounded_quotient(for_a, for_b))
-  } else {
-    ("b", fraction.rounded_quotient(for_b, for_a))
-  }
-
-  if odds == "1" {
-    "The counts favor neither source"
-  } else {
-    "The counts favor {name}, by {odds} to 1"
-  }
-}
-
 test "judge agrees with dealing out the photons, with (silence) and with (pulses)" (
   tree: Tree,
   a: Lamp,
@@ -923,8 +903,9 @@ test "judge agrees with dealing out the photons, with (silence) and with (pulses
   expect outcome.stderr == ""
   coincidences = long_run.as_coincidences(seen)
   expect judge_on(file, count_lines(coincidences, "(pulses)").join("\n"), "a b run -l tree")
-    == CommandResult { ..outcome, stderr: warning_by_model(first, second, seen, coincidences) }
-  expect outcome.stdout.lines()[0] == verdict_by_model(first, second, seen)
+    == CommandResult { ..outcome, stderr: long_run.warning(first, second, seen, coincidences) }
+  expect outcome.stdout.lines()[0]
+    == long_run.verdict(first, second, seen, fraction.rounded_quotient)
 
   rows = rows_of(outcome.stdout, 1)
   expect rows.map(row => row[0])
@@ -1178,7 +1159,7 @@ test "with --ignore, a run is judged as if those detectors had never been there"
     seen[fired] = count
   }
 
-  by_others = seen_without(ignored, seen)
+  by_others = long_run.seen_without(ignored, seen)
   sources = a.written("a") + b.written("b")
   cut = sources + tree.written_without("tree", ignored)
   expected = judge_on(cut, count_lines(by_others, "(silence)").join("\n"), "a b run -l tree")
@@ -1190,7 +1171,7 @@ test "with --ignore, a run is judged as if those detectors had never been there"
   for (counted, key) in [(seen, "(silence)"), (long_run.as_coincidences(seen), "(pulses)")] {
     lines = count_lines(counted, key)
     expect judge_on(sources + tree.written("tree"), lines.join("\n"), arguments)
-      == CommandResult { ..expected, stderr: warning_by_model(first, second, by_others, counted) }
+      == CommandResult { ..expected, stderr: long_run.warning(first, second, by_others, counted) }
   }
 }
 
@@ -1232,12 +1213,6 @@ test "an ignored detector's efficiency and false clicks change no answer" (
   expect run_on(model.written("tree", parts) + lab, arguments, counted) == expected
 }
 
-// What's said of a file of counts that lacks the lines for some rows, such as "2 rows".
-fn warning(first: Str, rows: Str) -> Text {
-  "clicks: run: warning: {first} has no line, though a source expects it 5 times or more ({rows} "
-    + "in all). What isn't listed counts 0, and a line with a count of 0 confirms it\n"
-}
-
 test "a forgotten line gets a warning, and a count of 0 confirms it" with scenarios {
   counted = "{each("(pulses): 1000", "(silence): 720")}\nA: 140\nB: 140\n"
   expected = prints("""
@@ -1252,19 +1227,19 @@ test "a forgotten line gets a warning, and a count of 0 confirms it" with scenar
 
   arguments = "heralded laser run --layout two-way"
   expect judge_on(example, counted, arguments)
-    == CommandResult { ..expected, stderr: warning("A + B", "1 row") }
+    == CommandResult { ..expected, stderr: warning_about("A + B", "1 row") }
   expect judge_on(example, counted + "B + A: 0", arguments) == expected
 }
 
 test "one warning names the table's first forgotten row, and counts them all" with scenarios {
   counted = "(pulses): 1000\nA: 100\nB: 100"
   expect judge_on(example, counted, "heralded laser run -l three-way").stderr
-    == warning("C", "4 rows")
+    == warning_about("C", "4 rows")
 }
 
 test "the warning goes by either source's exact expected count" with scenarios {
   (chances, stderr) = each(
-    ("P(0) = 0.95, P(1) = 0.05", warning("A", "1 row")),
+    ("P(0) = 0.95, P(1) = 0.05", warning_about("A", "1 row")),
     ("P(0) = 0.950000000001, P(1) = 0.049999999999", ""),
   )
 
@@ -1277,7 +1252,8 @@ test "with --ignore, a row needs a line for just its own detectors" with scenari
   arguments = "heralded laser run -l three-way --ignore C"
   counted = "(silence): 800\nA: 100\nB: 100\n"
   expect judge_on(example, counted + "A + B: 1", arguments).stderr == ""
-  expect judge_on(example, counted + "A + B + C: 1", arguments).stderr == warning("A + B", "1 row")
+  expect judge_on(example, counted + "A + B + C: 1", arguments).stderr
+    == warning_about("A + B", "1 row")
 }
 
 // What becomes of a pattern's count.
@@ -1302,26 +1278,6 @@ fn Drawn.seen(self, chances: model.Chances) -> long_run.Seen {
   seen
 }
 
-// What the other detectors saw.
-fn seen_without(ignored: [Text], seen: long_run.Seen) -> long_run.Seen {
-  var by_others = long_run.Seen()
-  for fired, count in seen {
-    by_others.get_or_insert(fired.filter(name => not ignored.has(name)), 0) += count
-  }
-
-  by_others
-}
-
-fn warning_by_model(
-  first: model.Chances,
-  second: model.Chances,
-  seen: long_run.Seen,
-  lines: long_run.Seen,
-) -> Text {
-  rows = long_run.forgotten(first, second, seen, lines)
-  if rows.is_empty() { "" } else { warning(rows[0].join(" + "), rows.size.with_noun("row")) }
-}
-
 test "just the rows that have no line and are expected 5 times get the warning" (
   tree: Tree,
   a: Lamp,
@@ -1344,7 +1300,8 @@ test "just the rows that have no line and are expected 5 times get the warning" 
   file = a.written("a") + b.written("b") + tree.written("tree")
   arguments = "{each("a b", "b a")} run -l tree {ignoring(ignored)}"
   outcome = judge_on(file, count_lines(lines, key).join("\n"), arguments)
-  expect outcome.stderr == warning_by_model(first, second, seen_without(ignored, seen), lines)
+  expect outcome.stderr
+    == long_run.warning(first, second, long_run.seen_without(ignored, seen), lines)
 
   // With every 0 written out, the warning goes and nothing else changes.
   in_full = judge_on(file, count_lines(seen, "(silence)").join("\n"), arguments)
@@ -1404,7 +1361,7 @@ test "a forgotten line can get both a note and the warning" with scenarios {
     """)
 
   expect judge_on(example, counted, "heralded laser run --layout three-way")
-    == CommandResult { ..expected, stderr: warning("B + C", "1 row") }
+    == CommandResult { ..expected, stderr: warning_about("B + C", "1 row") }
 }
 
 const dim_lab = """
@@ -1512,23 +1469,6 @@ test "a note names a single detector ahead of a pair of earlier ones" with scena
   expect heading_of(judge_on(file, counted, "dark dark run -l three-way {option}"))[1..] == [note]
 }
 
-// The note on the source a or b, given the verdict and the table, which other tests check.
-fn note_by_model(output: Str, name: Str, chances: model.Chances, seen: long_run.Seen) -> Text? {
-  rows = long_run.table_rows(chances)
-  if rows.find_where(fired => long_run.rules_out(chances, seen, fired)) is some(at) {
-    row = rows_of(output, 1)[at]
-    return "Note: {name} never gives {row[0]} (seen {row[1]})"
-  }
-
-  other = if name == "a" { "b" } else { "a" }
-  standing = ["favor {name},", "favor neither source", "rule out {other}."]
-  if not standing.any(words => "{output.lines()[0]}.".contains(words)) { return none }
-
-  row = rows_of(output, 1)[try rows.find_where(fired => long_run.fits_badly(chances, seen, fired))]
-  expected = row[if name == "a" { 2 } else { 3 }]
-  "Note: {name} fits badly at {row[0]} (seen {row[1]}, expected {expected})"
-}
-
 test "each source gets just the note that it should, whichever way the run is written" (
   tree: Tree,
   a: Lamp,
@@ -1546,9 +1486,10 @@ test "each source gets just the note that it should, whichever way the run is wr
   coincidences = count_lines(long_run.as_coincidences(seen), "(pulses)")
   expect judge_on(file, coincidences.join("\n"), arguments).stdout == outcome.stdout
 
-  expect heading_of(outcome)[1..] == [("a", a), ("b", b)].filter_map(((name, lamp)) => {
+  (heading, rows) = (heading_of(outcome), rows_of(outcome.stdout, 1))
+  expect heading[1..] == [("a", a), ("b", b)].filter_map(((name, lamp)) => {
     chances = model.unaware_of(ignored, tree.patterns(lamp))
-    note_by_model(outcome.stdout, name, chances, seen_without(ignored, seen))
+    long_run.note(name, chances, long_run.seen_without(ignored, seen), heading[0], rows)
   })
 }
 
