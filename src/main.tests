@@ -873,6 +873,38 @@ test "the last --layout counts" with scenarios {
   expect judge_on(lab, "(pulses): 2\nB: 1", "single pairs run -l direct -l split").exit_code == 0
 }
 
+// What becomes of a pattern's count. Cases are drawn about equally often, so `as_expected_too` is
+// there to leave more counts alone, and so make more runs that fit their source.
+type Fate = as_expected | as_expected_too | never_seen | replaced(u8)
+
+// A run that has about `length` pulses before its patterns meet their fates, in turn.
+data Drawn { length: u16, fates: [Fate; 7] }
+
+// A stray is a pulse in a pattern whose chance is 0, and rules the source out. In a short run no
+// count is over 15, so that the model can multiply out its chances.
+fn Drawn.seen(
+  self,
+  chances: model.Chances,
+  has_strays: Bool = true,
+  is_short: Bool = false,
+) -> long_run.Seen {
+  var seen = long_run.Seen()
+  for fired, chance in chances {
+    var count = match @fates[seen.size % @fates.size] {
+      :as_expected | :as_expected_too => Int(chance.top * Int(@length) / chance.bottom)
+      :never_seen => 0
+      :replaced(other) => Int(other)
+    }
+
+    if is_short { count %= 16 }
+    if chance.top == 0 and not has_strays { count = 0 }
+    seen[fired] = count
+  }
+
+  if seen.all((_, count) => count == 0) { seen[[]] = 1 }
+  seen
+}
+
 // A line for each group, with its detectors in the opposite order to the bench's.
 fn count_lines(counted: long_run.Seen, key: Str) -> List<Text> {
   counted.map(
@@ -884,20 +916,10 @@ test "judge agrees with dealing out the photons, with (silence) and with (pulses
   tree: Tree,
   a: Lamp,
   b: Lamp,
-  tallies: [u8; 7],
+  drawn: Drawn,
 ) with scenarios {
-  // Any pattern may be seen, or else just those that a could give, which rules out fewer sources.
-  is_from_a = each(true, false)
   (first, second) = (tree.patterns(a), tree.patterns(b))
-  var seen = long_run.Seen(), pulses = 0
-  for fired, chance in first {
-    count = if is_from_a and chance.top == 0 { 0 } else { (Int(tallies[seen.size % 7]) + 1) % 16 }
-    seen[fired] = count
-    pulses += count
-  }
-
-  if pulses == 0 { return }
-
+  seen = drawn.seen(first, has_strays: each(false, true), is_short: true)
   file = a.written("a") + b.written("b") + tree.written("tree")
   outcome = judge_on(file, count_lines(seen, "(silence)").join("\n"), "a b run -l tree")
   expect outcome.stderr == ""
@@ -915,7 +937,7 @@ test "judge agrees with dealing out the photons, with (silence) and with (pulses
     expect row[1].to_int() == seen.get(fired)
     for (cell, chances) in [(row[2], first), (row[3], second)] {
       expect chances.get(fired) is some(chance)
-        and is_rounded(cell, chance.to_float() * F64(pulses))
+        and is_rounded(cell, chance.to_float() * F64(seen.values().sum()))
     }
   }
 }
@@ -1150,15 +1172,10 @@ test "with --ignore, a run is judged as if those detectors had never been there"
   a: Lamp,
   b: Lamp,
   picks: Picks,
-  tallies: [u8; 7],
+  drawn: Drawn,
 ) with scenarios {
   ignored = picked(tree.detectors(), picks)
-  var seen = long_run.Seen()
-  for fired, chance in tree.patterns(a) {
-    count = if chance.top == 0 { 0 } else { Int(tallies[seen.size % 7]) % 16 + 1 }
-    seen[fired] = count
-  }
-
+  seen = drawn.seen(tree.patterns(a), has_strays: false)
   by_others = long_run.seen_without(ignored, seen)
   sources = a.written("a") + b.written("b")
   cut = sources + tree.written_without("tree", ignored)
@@ -1254,28 +1271,6 @@ test "with --ignore, a row needs a line for just its own detectors" with scenari
   expect judge_on(example, counted + "A + B: 1", arguments).stderr == ""
   expect judge_on(example, counted + "A + B + C: 1", arguments).stderr
     == warning_about("A + B", "1 row")
-}
-
-// What becomes of a pattern's count.
-type Fate = as_expected | as_expected_too | never_seen | replaced(u8)
-
-// A run that has about `length` pulses before its patterns meet their fates, in turn.
-data Drawn { length: u16, fates: [Fate; 5] }
-
-fn Drawn.seen(self, chances: model.Chances) -> long_run.Seen {
-  var seen = long_run.Seen()
-  for fired, chance in chances {
-    count = match @fates[seen.size % 5] {
-      :as_expected | :as_expected_too => Int(chance.top * Int(@length) / chance.bottom)
-      :never_seen => 0
-      :replaced(other) => Int(other)
-    }
-
-    seen[fired] = count
-  }
-
-  if seen.all((_, count) => count == 0) { seen[[]] = 1 }
-  seen
 }
 
 test "just the rows that have no line and are expected 5 times get the warning" (
