@@ -3,7 +3,7 @@ import big { Nat }
 import server/scenarios { CommandResult, run_command }
 import ./fraction
 import ./long_run { warning_about }
-import ./model { Lamp, Tree }
+import ./model { Lamp, Tree, bench_of }
 
 const lab = """
   source single: P(1) = 1
@@ -28,6 +28,18 @@ fn run_on(contents: [u8], arguments: Str, counted: [u8] = "(pulses): 9\nA: 4") -
   })
 
   outcome
+}
+
+// Each command, for a file that has the sources of `lab` and a layout of this name.
+fn every_command(layout: Str) -> List<Text> {
+  [
+    "patterns lab",
+    "patterns lab -l {layout}",
+    "coincidences lab",
+    "rank lab single pairs",
+    "plan lab single pairs",
+    "judge lab single pairs run -l {layout}",
+  ]
 }
 
 fn prints(text: Str) -> CommandResult { CommandResult { stdout: "{text}\n" } }
@@ -241,7 +253,7 @@ test "patterns agrees with dealing out the photons" (tree: Tree, lamp: Lamp) wit
     expected[if fired.is_empty() { "(silence)" } else { fired.join(" + ") }] = chance.written()
   }
 
-  rows = rows_of(run_on(lamp.written("lamp") + tree.written("tree"), "patterns lab").stdout, 1)
+  rows = rows_of(run_on(bench_of([lamp], [tree]), "patterns lab").stdout, 1)
   expect rows.size == expected.size
   expect exact_column(rows) == expected
   expect rounds_each_chance(rows)
@@ -273,7 +285,7 @@ test "coincidences agrees with dealing out the photons" (tree: Tree, lamp: Lamp)
     }
   }
 
-  output = run_on(lamp.written("lamp") + tree.written("tree"), "coincidences lab").stdout
+  output = run_on(bench_of([lamp], [tree]), "coincidences lab").stdout
   expect exact_column(rows_of(output, 1)) == groups
   expect exact_column(rows_of(output, 2)) == counts
   expect rounds_each_chance(rows_of(output, 1) + rows_of(output, 2))
@@ -333,15 +345,10 @@ test "rank refuses an unknown source" with scenarios {
 
 test "rank agrees with dealing out the photons" (trees: [Tree; 3], a: Lamp, b: Lamp)
     with scenarios {
-  var file = a.written("a") + b.written("b"), differences = List<model.Ratio>()
-  for at, tree in trees {
-    file += tree.written("{at}")
-    differences.push(tree.difference(a, b))
-  }
-
+  differences = trees.map(tree => tree.difference(a, b))
   ranks = differences.map(own => 1 + differences.count(other => other.is_above(own)))
   order = [0, 1, 2].sorted_by(at => ranks[at])
-  output = run_on(file, "rank lab a b").stdout
+  output = run_on(bench_of([a, b], trees), "rank lab a b").stdout
   expect rows_of(output, 1).map(row => "{row[0]} {row[1]} {row[4]}")
     == order.map(at => "{ranks[at]} {at} {differences[at].written()}")
 
@@ -361,13 +368,7 @@ test "rank agrees with dealing out the photons" (trees: [Tree; 3], a: Lamp, b: L
 }
 
 test "--no-false-clicks is the same as a file without any" with scenarios {
-  command = each(
-    "patterns lab",
-    "coincidences lab",
-    "rank lab single pairs",
-    "plan lab single pairs",
-    "judge lab single pairs run -l split",
-  )
+  command = each(every_command("split"))
   turned_off = run_on(lab, "{command} --no-false-clicks")
   expect turned_off.exit_code == 0
   expect turned_off == run_on(lab.replace(", false clicks 10%", ""), command)
@@ -388,14 +389,7 @@ fn line_of(parts: [model.Part], at: Size) -> Int {
 
 // Runs a command on a file that has this layout and then the lab's, which are sound.
 fn run_beside_lab(layout: Str, command: u8) -> CommandResult {
-  commands = [
-    "patterns lab",
-    "patterns lab -l direct",
-    "coincidences lab",
-    "rank lab single pairs",
-    "plan lab single pairs",
-    "judge lab single pairs run -l direct",
-  ]
+  commands = every_command("direct")
   run_on(layout + lab, commands[Int(command) % commands.size])
 }
 
@@ -581,6 +575,12 @@ test "a file that isn't UTF-8 is refused for that before any other mistake" with
 }
 
 const example: [u8] = embed "../examples/lab.bench"
+const two_way_counts: [u8] = embed "../examples/two-way.counts"
+const leaky_counts: [u8] = embed "../examples/leaky.counts"
+
+// The run of `leaky_counts`, written the other way.
+const leaky_patterns =
+  "(silence): 5596\nA: 806\nB: 789\nC: 2401\nA + B: 5\nA + C: 204\nB + C: 198\nA + B + C: 1\n"
 
 test "on the example bench, more detectors help and a filter hurts" with scenarios {
   rows = rows_of(run_on(example, "rank lab heralded laser").stdout, 1)
@@ -707,9 +707,7 @@ type Percent = Int where 1 <= it <= 49
 
 test "plan agrees with dealing out the photons" (trees: [Tree; 3], a: Lamp, b: Lamp, risk: Percent)
     with scenarios {
-  var file = a.written("a") + b.written("b")
-  for at, tree in trees { file += tree.written("{at}") }
-  output = run_on(file, "plan lab a b --risk {risk}%").stdout
+  output = run_on(bench_of([a, b], trees), "plan lab a b --risk {risk}%").stdout
   rows = rows_of(output, 1)
   cells = exact_column(rows.map(row => copy row[1..]))
 
@@ -920,11 +918,11 @@ test "judge agrees with dealing out the photons, with (silence) and with (pulses
 ) with scenarios {
   (first, second) = (tree.patterns(a), tree.patterns(b))
   seen = drawn.seen(first, has_strays: each(false, true), is_short: true)
-  file = a.written("a") + b.written("b") + tree.written("tree")
-  outcome = judge_on(file, count_lines(seen, "(silence)").join("\n"), "a b run -l tree")
+  file = bench_of([a, b], [tree])
+  outcome = judge_on(file, count_lines(seen, "(silence)").join("\n"), "a b run -l 0")
   expect outcome.stderr == ""
   coincidences = long_run.as_coincidences(seen)
-  expect judge_on(file, count_lines(coincidences, "(pulses)").join("\n"), "a b run -l tree")
+  expect judge_on(file, count_lines(coincidences, "(pulses)").join("\n"), "a b run -l 0")
     == CommandResult { ..outcome, stderr: long_run.warning(first, second, seen, coincidences) }
   expect outcome.stdout.lines()[0]
     == long_run.verdict(first, second, seen, fraction.rounded_quotient)
@@ -968,12 +966,13 @@ test "a wrong line anywhere in the counts is refused, whatever the comments and 
     == refuses(1, "run:{at + 1}: {message}")
 }
 
-// The example without its last layout.
+// The example without its last layout. The owner's cases for --ignore have only the first three,
+// and the fourth would add a row to their tables for `rank` and `plan`.
 fn three_layouts() -> [u8] { example.cut_bytes("layout filtered").0 }
 
 test "an ignored detector's light is lost" with scenarios {
   command = "patterns lab --layout three-way --source heralded --ignore B --no-false-clicks"
-  expect run_on(three_layouts(), command) == prints("""
+  expect run_on(example, command) == prints("""
     Layout three-way, source heralded
 
     Only these click  Chance  Exactly
@@ -1076,7 +1075,7 @@ test "a name to ignore has to be a detector of a layout that's used" with scenar
     ("plan lab heralded laser", "a", "The file has A, B, APD3"),
   )
 
-  file = concat([three_layouts().replace(" C", " APD3"), "layout dark\ninput -> dump"])
+  file = concat([example.replace(" C", " APD3"), "layout dark\ninput -> dump"])
   expect run_on(file, "{command} --ignore {name} {each("", "--ignore Z")}")
     == refuses(1, "lab: there's no detector {name} to ignore. {known}")
 }
@@ -1091,13 +1090,8 @@ test "ignoring a detector excuses no mistake in the bench" with scenarios {
 
 test "a run with a leaky detector is judged by the others, whichever way it's written"
     with scenarios {
-  counted = each(
-    "# Room light leaked into one detector.\n(pulses): 10000\nA: 1016\nB: 993\nC: 2804\n"
-      + "A + B: 6\nA + C: 205\nB + C: 199\nA + B + C: 1\n",
-    "(silence): 5596\nA: 806\nB: 789\nC: 2401\nA + B: 5\nA + C: 204\nB + C: 198\nA + B + C: 1\n",
-  )
-
-  expect judge_on(three_layouts(), counted, "heralded laser run --layout three-way --ignore C")
+  counted = each(leaky_counts, leaky_patterns.bytes)
+  expect judge_on(example, counted, "heralded laser run --layout three-way --ignore C")
     == prints("""
       The counts favor heralded, by 8.025e38 to 1
 
@@ -1111,7 +1105,7 @@ test "a run with a leaky detector is judged by the others, whichever way it's wr
 
 test "a run with a dead detector is judged by the others" with scenarios {
   counted = "(silence): 817\nA: 85\nB: 89\nC: 0\nA + B: 9\n"
-  expect judge_on(three_layouts(), counted, "heralded laser run --ignore C --layout three-way")
+  expect judge_on(example, counted, "heralded laser run --ignore C --layout three-way")
     == prints("""
       The counts favor laser, by 6.3571e7 to 1
 
@@ -1124,11 +1118,11 @@ test "a run with a dead detector is judged by the others" with scenarios {
 }
 
 test "a slip that only an ignored detector's line shows gets no verdict" with scenarios {
-  counted = "(pulses): 10000\nA: 101\nB: 993\nC: 2804\nA + B: 6\nA + C: 205\nB + C: 199\n"
+  counted = leaky_counts.replace("A: 1016", "A: 101")
   expect judge_on(example, counted, "heralded laser run -l three-way")
-    == refuses(1, "run:1: {no_such_run}")
+    == refuses(1, "run:2: {no_such_run}")
   expect judge_on(example, counted, "heralded laser run -l three-way --ignore C")
-    == refuses(1, "run:1: {no_such_run}{advice_on("C")}")
+    == refuses(1, "run:2: {no_such_run}{advice_on("C")}")
 }
 
 // Up to three of the detectors, which may repeat.
@@ -1149,12 +1143,6 @@ test "--ignore is the same as cutting the detectors out of the file" (
   picks: Picks,
 ) with scenarios {
   ignored = picked(trees.flat_map(tree => tree.detectors()), picks)
-  var whole = a.written("a") + b.written("b"), cut = a.written("a") + b.written("b")
-  for at, tree in trees {
-    whole += tree.written("{at}")
-    cut += tree.written_without("{at}", ignored)
-  }
-
   command = each(
     "patterns lab",
     "coincidences lab -s b --no-false-clicks",
@@ -1162,9 +1150,9 @@ test "--ignore is the same as cutting the detectors out of the file" (
     "plan lab a b --risk 5%",
   )
 
-  expected = run_on(cut, command)
+  expected = run_on(bench_of([a, b], trees, without: ignored), command)
   expect expected.exit_code == 0
-  expect run_on(whole, "{command} {ignoring(ignored)}") == expected
+  expect run_on(bench_of([a, b], trees), "{command} {ignoring(ignored)}") == expected
 }
 
 test "with --ignore, a run is judged as if those detectors had never been there" (
@@ -1177,17 +1165,16 @@ test "with --ignore, a run is judged as if those detectors had never been there"
   ignored = picked(tree.detectors(), picks)
   seen = drawn.seen(tree.patterns(a), has_strays: false)
   by_others = long_run.seen_without(ignored, seen)
-  sources = a.written("a") + b.written("b")
-  cut = sources + tree.written_without("tree", ignored)
-  expected = judge_on(cut, count_lines(by_others, "(silence)").join("\n"), "a b run -l tree")
+  cut = bench_of([a, b], [tree], without: ignored)
+  expected = judge_on(cut, count_lines(by_others, "(silence)").join("\n"), "a b run -l 0")
   expect expected.exit_code == 0
 
   first = model.unaware_of(ignored, tree.patterns(a))
   second = model.unaware_of(ignored, tree.patterns(b))
-  arguments = "a b run -l tree {ignoring(ignored)}"
+  arguments = "a b run -l 0 {ignoring(ignored)}"
   for (counted, key) in [(seen, "(silence)"), (long_run.as_coincidences(seen), "(pulses)")] {
     lines = count_lines(counted, key)
-    expect judge_on(sources + tree.written("tree"), lines.join("\n"), arguments)
+    expect judge_on(bench_of([a, b], [tree]), lines.join("\n"), arguments)
       == CommandResult { ..expected, stderr: long_run.warning(first, second, by_others, counted) }
   }
 }
@@ -1198,7 +1185,7 @@ test "ignoring a detector never changes a coincidence among the others" (
   picks: Picks,
 ) with scenarios {
   ignored = picked(tree.detectors(), picks)
-  file = lamp.written("lamp") + tree.written("tree")
+  file = bench_of([lamp], [tree])
   among_others = rows_of(run_on(file, "coincidences lab").stdout, 1)
     .filter(row => not row[0].split_text(" + ").any(name => ignored.has(name)))
   expect rows_of(run_on(file, "coincidences lab {ignoring(ignored)}").stdout, 1) == among_others
@@ -1216,14 +1203,7 @@ test "an ignored detector's efficiency and false clicks change no answer" (
     if "p{at}" == name { part.element = :detects(efficiency, false_clicks) }
   }
 
-  command = each(
-    "patterns lab",
-    "coincidences lab",
-    "rank lab single pairs",
-    "plan lab single pairs",
-    "judge lab single pairs run -l tree",
-  )
-
+  command = each(every_command("tree"))
   (arguments, counted) = ("{command} --ignore {name}", "(silence): 5\n{name}: 4")
   expected = run_on(tree.written("tree") + lab, arguments, counted)
   expect expected.exit_code == 0
@@ -1292,8 +1272,8 @@ test "just the rows that have no line and are expected 5 times get the warning" 
   ignored = picked(tree.detectors(), picks)
   first = model.unaware_of(ignored, tree.patterns(a))
   second = model.unaware_of(ignored, tree.patterns(b))
-  file = a.written("a") + b.written("b") + tree.written("tree")
-  arguments = "{each("a b", "b a")} run -l tree {ignoring(ignored)}"
+  file = bench_of([a, b], [tree])
+  arguments = "{each("a b", "b a")} run -l 0 {ignoring(ignored)}"
   outcome = judge_on(file, count_lines(lines, key).join("\n"), arguments)
   expect outcome.stderr
     == long_run.warning(first, second, long_run.seen_without(ignored, seen), lines)
@@ -1304,11 +1284,7 @@ test "just the rows that have no line and are expected 5 times get the warning" 
 }
 
 test "counts that room light has spoiled get a note under their huge odds" with scenarios {
-  counted = each(
-    "(pulses): 10000\nA: 1016\nB: 993\nC: 2804\nA + B: 6\nA + C: 205\nB + C: 199\nA + B + C: 1\n",
-    "(silence): 5596\nA: 806\nB: 789\nC: 2401\nA + B: 5\nA + C: 204\nB + C: 198\nA + B + C: 1\n",
-  )
-
+  counted = each(leaky_counts, leaky_patterns.bytes)
   expect judge_on(example, counted, "heralded laser run --layout three-way") == prints("""
     The counts favor laser, by 4.69041e189 to 1
     Note: laser fits badly at C (seen 2401, expected 786.151)
@@ -1331,8 +1307,7 @@ fn heading_of(outcome: CommandResult) -> List<Text> {
 }
 
 test "counts that are judged on the wrong layout get a note" with scenarios {
-  counted = "(pulses): 1000\nA: 148\nB: 155\nA + B: 2\n"
-  expect heading_of(judge_on(example, counted, "heralded laser run -l three-way")) == [
+  expect heading_of(judge_on(example, two_way_counts, "heralded laser run -l three-way")) == [
     "The counts favor heralded, by 9.62091e11 to 1",
     "Note: heralded fits badly at C (seen 0, expected 99.5025)",
   ]
@@ -1475,8 +1450,8 @@ test "each source gets just the note that it should, whichever way the run is wr
   b = each(other, a)
   seen = drawn.seen(each(tree.patterns(a), tree.patterns(b)))
   ignored = picked(tree.detectors(), picks)
-  file = a.written("a") + b.written("b") + tree.written("tree")
-  arguments = "a b run -l tree {ignoring(ignored)}"
+  file = bench_of([a, b], [tree])
+  arguments = "a b run -l 0 {ignoring(ignored)}"
   outcome = judge_on(file, count_lines(seen, "(silence)").join("\n"), arguments)
   coincidences = count_lines(long_run.as_coincidences(seen), "(pulses)")
   expect judge_on(file, coincidences.join("\n"), arguments).stdout == outcome.stdout
@@ -1498,10 +1473,9 @@ fn advice_on(names: Str) -> Text {
 }
 
 test "a refusal says when an ignored detector's lines caused it" with scenarios {
-  counted =
-    "(pulses): 10000\nA: 1016\nB: 993\nC: 9900\nA + B: 6\nA + C: 205\nB + C: 199\nA + B + C: 1\n"
+  counted = leaky_counts.replace("C: 2804", "C: 9900")
   expect judge_on(example, counted, "heralded laser run --layout three-way --ignore C")
-    == refuses(1, "run:1: {no_such_run}{advice_on("C")}")
+    == refuses(1, "run:2: {no_such_run}{advice_on("C")}")
 }
 
 test "a refusal points to the ignored detectors just when deleting their lines would end it" (
@@ -1519,7 +1493,7 @@ test "a refusal points to the ignored detectors just when deleting their lines w
   var others = copy lines
   others.retain((group, _) => not group.any(name => ignored.has(name)))
 
-  (file, arguments) = (lamp.written("a") + tree.written("tree"), "a a run -l tree")
+  (file, arguments) = (bench_of([lamp], [tree]), "a a run -l 0")
   counted = count_lines(lines, "(pulses)").join("\n")
   outcome = judge_on(file, counted, "{arguments} {ignoring(ignored)}")
   plain = judge_on(file, counted, arguments)

@@ -142,7 +142,7 @@ pub fn Tree.detectors(self) -> List<Text> {
 }
 
 // What a student would do by hand: each such detector's line is gone, and its beam goes to a dump.
-pub fn Tree.written_without(self, name: Str, ignored: [Text]) -> Text {
+fn Tree.written_without(self, name: Str, ignored: [Text]) -> Text {
   gone = @detectors().filter(detector => ignored.has(detector))
   var parts = @parts()
   for edit part in parts {
@@ -157,9 +157,17 @@ pub fn Tree.written_without(self, name: Str, ignored: [Text]) -> Text {
   "layout {name}\n{kept.map(at => "{line_of(at, parts[at])}\n").join("")}"
 }
 
-pub fn Lamp.written(self, name: Str) -> Text {
+fn Lamp.written(self, name: Str) -> Text {
   chances = [0, 1, 2, 3, 4].map(n => "P({n}) = {@counts.count(count => count == n)}/5")
   "source {name}: {chances.join(", ")}\n"
+}
+
+// A whole bench file. Its sources are named a and b, and its layouts 0, 1 and so on.
+pub fn bench_of(lamps: [Lamp], trees: [Tree], without: [Text] = []) -> Text {
+  var file = ""
+  for at, lamp in lamps { file += lamp.written("ab"[at..at + 1]) }
+  for at, tree in trees { file += tree.written_without("{at}", without) }
+  file
 }
 
 // The chance of each set of detectors that may click.
