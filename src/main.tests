@@ -4,24 +4,23 @@ import server/scenarios { CommandResult, run_command }
 import ./fraction
 import ./long_run { warning_about }
 import ./model { Lamp, Tree, bench_of }
-
-const lab = """
-  source single: P(1) = 1
-  source pairs: P(0) = 1/2, P(2) = 1/2
-
-  layout direct
-    input -> A
-    detector A: efficiency 1/2
-
-  layout split
-    input -> half
-    splitter half: 1/2 -> A, 1/2 -> B
-    detector A: efficiency 1/2, false clicks 10%
-    detector B: efficiency 1/2
-  """
+import ./end_to_end/drawing {
+  Drawn, LineEnd, Picks, Remark, count_lines, ignoring, picked, saved_with,
+}
+import ./end_to_end/output {
+  exact_column, heading_of, is_rounded, no_such_run, not_utf8, rounds_each_chance, rows_of,
+  stray_hash,
+}
+import ./end_to_end/samples {
+  example, faint_lab, lab, leaky_counts, leaky_patterns, two_way_counts,
+}
 
 // Runs a command beside a file called lab, and counts in one called run.
-fn run_on(contents: [u8], arguments: Str, counted: [u8] = "(pulses): 9\nA: 4") -> CommandResult {
+pub fn run_on(
+  contents: [u8],
+  arguments: Str,
+  counted: [u8] = "(pulses): 9\nA: 4",
+) -> CommandResult {
   var outcome = CommandResult {}
   scenarios.run(main, autostart: false, files: [("lab", contents), ("run", counted)], () => {
     outcome = run_command(arguments)
@@ -30,8 +29,12 @@ fn run_on(contents: [u8], arguments: Str, counted: [u8] = "(pulses): 9\nA: 4") -
   outcome
 }
 
+pub fn judge_on(contents: [u8], counted: [u8], arguments: Str) -> CommandResult {
+  run_on(contents, "judge lab {arguments}", counted)
+}
+
 // Each command, for a file that has the sources of `lab` and a layout of this name.
-fn every_command(layout: Str) -> List<Text> {
+pub fn every_command(layout: Str) -> List<Text> {
   [
     "patterns lab",
     "patterns lab -l {layout}",
@@ -42,9 +45,9 @@ fn every_command(layout: Str) -> List<Text> {
   ]
 }
 
-fn prints(text: Str) -> CommandResult { CommandResult { stdout: "{text}\n" } }
+pub fn prints(text: Str) -> CommandResult { CommandResult { stdout: "{text}\n" } }
 
-fn refuses(exit_code: u8, message: Str) -> CommandResult {
+pub fn refuses(exit_code: u8, message: Str) -> CommandResult {
   CommandResult { exit_code, stderr: "clicks: {message}\n" }
 }
 
@@ -94,10 +97,6 @@ test "a layout whose paths rejoin prints no numbers" with scenarios {
     + "Layout split is refused, since the calculation leaves out interference"
   expect run_on(rejoined, "patterns lab") == refuses(1, message)
 }
-
-// What a # that doesn't begin a comment is refused with.
-const stray_hash =
-  "a name or a number can't have a `#`, and a comment needs a space on each side of its `#`"
 
 test "a # in a detector's name is refused, and doesn't hide its efficiency" with scenarios {
   expect run_on(lab.replace("B", "APD#2"), "patterns lab") == refuses(1, "lab:10: {stray_hash}")
@@ -187,8 +186,6 @@ test "a message's line number counts LF, CR LF and CR" with scenarios {
   )
 }
 
-const not_utf8 = "this line isn't UTF-8 text. Save the file as UTF-8"
-
 test "a Latin-1 µ in a comment is refused with its line" with scenarios {
   file = concat([
     "source one: P(1) = 1\nlayout direct\n# 50 ",
@@ -215,37 +212,6 @@ test "a file needs a source and a layout" with scenarios {
 test "a file that can't be read exits with 2" with scenarios {
   expect run_on(lab, "patterns other") == refuses(2, "other: no such file or folder")
 }
-
-// The cells of each row of the output's nth table, without its heading.
-fn rows_of(output: Str, nth: Int) -> List<List<Text>> {
-  block = output.split_text("\n\n").get(nth) else panic("no table {nth} in {output}")
-  block.lines()[1..].map(line => {
-    line.split_text("  ").map(cell => "{cell.trim()}").filter(cell => not cell.is_empty())
-  })
-}
-
-fn exact_column(rows: [List<Text>]) -> Map<Text, Text> {
-  Map.of(rows, row => (row[0], row[row.size - 1]))
-}
-
-// Whether a cell shows this number, to within half of its sixth significant digit.
-fn is_rounded(cell: Str, number: F64) -> Bool {
-  shown = cell.to_float() else return false
-  if number == 0.0 { return shown == 0.0 }
-
-  // The extra is for a number that lies halfway, which a float can't hold exactly.
-  (shown - number).abs() <= 0.500001 * 10.0.pow(number.log10().floor() - 5.0)
-}
-
-// Whether each row's last two cells, the rounded chance and the exact one, agree.
-fn rounds_each_chance(rows: [List<Text>]) -> Bool {
-  rows.all(row => {
-    (top, bottom) = row[row.size - 1].cut('/')
-    is_rounded(row[row.size - 2], float_of(top) / float_of(bottom else "1"))
-  })
-}
-
-fn float_of(digits: Str) -> F64 { digits.to_float() else panic("not a number: {digits}") }
 
 test "patterns agrees with dealing out the photons" (tree: Tree, lamp: Lamp) with scenarios {
   var expected = Map<Text, Text>.of_pairs([("(total)", "1")])
@@ -457,13 +423,6 @@ test "a wrong line anywhere in a layout is refused with its number" (
   expect run_beside_lab(lines.join(""), command) == refuses(1, "lab:{at + 1}: {message}")
 }
 
-// The ways to add a comment to a line that may have other text.
-table Remark  | opening: Str {
-  after_space | " # "
-  after_tab   | "\t#\t"
-  after_both  | " \t# "
-}
-
 test "a comment at the end of any line changes no answer" (
   tree: Tree,
   remarks: [(Remark, Text)?; 5],
@@ -483,26 +442,6 @@ test "a comment at the end of any line changes no answer" (
   expected = run_beside_lab(plain, command)
   expect expected.exit_code == 0
   expect run_beside_lab(remarked, command) == expected
-}
-
-table LineEnd | written: Str {
-  lf          | "\n"
-  cr_lf       | "\r\n"
-  cr          | "\r"
-}
-
-// Ends the lines with each of `ends` in turn.
-fn saved_with(lines: [Text], ends: [LineEnd]) -> Text {
-  var file = ""
-  for at, line in lines {
-    end = ends[at % ends.size]
-
-    // After a CR, an empty line can't end in LF alone, since the two would make one line end.
-    would_merge = file.ends_with("\r") and line.is_empty() and end is :lf
-    file.add("{line}{if would_merge { "\r\n" } else { end.written }}")
-  }
-
-  file
 }
 
 // A sound file with comments and empty lines, whose layout tree comes after a comment.
@@ -574,42 +513,11 @@ test "a file that isn't UTF-8 is refused for that before any other mistake" with
     == refuses(1, "lab:2: {not_utf8}")
 }
 
-const example: [u8] = embed "../examples/lab.bench"
-const two_way_counts: [u8] = embed "../examples/two-way.counts"
-const leaky_counts: [u8] = embed "../examples/leaky.counts"
-
-// The run of `leaky_counts`, written the other way.
-const leaky_patterns =
-  "(silence): 5596\nA: 806\nB: 789\nC: 2401\nA + B: 5\nA + C: 204\nB + C: 198\nA + B + C: 1\n"
-
 test "on the example bench, more detectors help and a filter hurts" with scenarios {
   rows = rows_of(run_on(example, "rank lab heralded laser").stdout, 1)
   expect rows.map(row => "{row[1]} {row[3]}")
     == ["three-way 0.0626621", "two-way 0.0570513", "direct 0.0387404", "filtered 0.00389091"]
 }
-
-// Two faint sources, as a lab has them.
-const faint_lab = """
-  source heralded: P(0) = 0.980004, P(1) = 0.019992, P(2) = 0.000004
-  source laser: P(0) = 0.979219, P(1) = 0.020564, P(2) = 0.000216, P(3) = 0.000001
-
-  layout direct
-    input -> A
-    detector A: efficiency 65%, false clicks 1e-6
-
-  layout two-way
-    input -> half
-    splitter half: 1/2 -> A, 1/2 -> B
-    detector A: efficiency 55%, false clicks 1e-6
-    detector B: efficiency 55%, false clicks 1e-6
-
-  layout three-way
-    input -> thirds
-    splitter thirds: 1/3 -> A, 1/3 -> B, 1/3 -> C
-    detector A: efficiency 52%, false clicks 1e-6
-    detector B: efficiency 52%, false clicks 1e-6
-    detector C: efficiency 52%, false clicks 1e-6
-  """
 
 test "plan names the layout that needs the fewest pulses" with scenarios {
   expect run_on(faint_lab, "plan lab heralded laser") == prints("""
@@ -736,10 +644,6 @@ test "plan agrees with dealing out the photons" (trees: [Tree; 3], a: Lamp, b: L
     } else {
       "Quickest at telling a from b: {winners.join(", ")}{if winners.size > 1 { " (a tie)" } else { "" }}"
     }
-}
-
-fn judge_on(contents: [u8], counted: [u8], arguments: Str) -> CommandResult {
-  run_on(contents, "judge lab {arguments}", counted)
 }
 
 test "judge names the likelier source, and sets the counts beside what each would give"
@@ -869,45 +773,6 @@ test "judge needs a layout, even if the file has only one" with scenarios {
 
 test "the last --layout counts" with scenarios {
   expect judge_on(lab, "(pulses): 2\nB: 1", "single pairs run -l direct -l split").exit_code == 0
-}
-
-// What becomes of a pattern's count. Cases are drawn about equally often, so `as_expected_too` is
-// there to leave more counts alone, and so make more runs that fit their source.
-type Fate = as_expected | as_expected_too | never_seen | replaced(u8)
-
-// A run that has about `length` pulses before its patterns meet their fates, in turn.
-data Drawn { length: u16, fates: [Fate; 7] }
-
-// A stray is a pulse in a pattern whose chance is 0, and rules the source out. In a short run no
-// count is over 15, so that the model can multiply out its chances.
-fn Drawn.seen(
-  self,
-  chances: model.Chances,
-  has_strays: Bool = true,
-  is_short: Bool = false,
-) -> long_run.Seen {
-  var seen = long_run.Seen()
-  for fired, chance in chances {
-    var count = match @fates[seen.size % @fates.size] {
-      :as_expected | :as_expected_too => Int(chance.top * Int(@length) / chance.bottom)
-      :never_seen => 0
-      :replaced(other) => Int(other)
-    }
-
-    if is_short { count %= 16 }
-    if chance.top == 0 and not has_strays { count = 0 }
-    seen[fired] = count
-  }
-
-  if seen.all((_, count) => count == 0) { seen[[]] = 1 }
-  seen
-}
-
-// A line for each group, with its detectors in the opposite order to the bench's.
-fn count_lines(counted: long_run.Seen, key: Str) -> List<Text> {
-  counted.map(
-    (group, count) => "{if group.is_empty() { key } else { group.reversed().join("+") }}: {count}"
-  )
 }
 
 test "judge agrees with dealing out the photons, with (silence) and with (pulses)" (
@@ -1125,16 +990,6 @@ test "a slip that only an ignored detector's line shows gets no verdict" with sc
     == refuses(1, "run:2: {no_such_run}{advice_on("C")}")
 }
 
-// Up to three of the detectors, which may repeat.
-type Picks = [u8?; 3]
-
-fn picked(detectors: [Text], picks: Picks) -> List<Text> {
-  if detectors.is_empty() { return [] }
-  picks.filter_map(pick => pick).map(pick => detectors[Int(pick) % detectors.size])
-}
-
-fn ignoring(names: [Text]) -> Text { names.map(name => "--ignore {name}").join(" ") }
-
 // One layout's detector often has the name of the other's splitter or filter.
 test "--ignore is the same as cutting the detectors out of the file" (
   trees: [Tree; 2],
@@ -1301,11 +1156,6 @@ test "counts that room light has spoiled get a note under their huge odds" with 
     """)
 }
 
-// The verdict and its notes.
-fn heading_of(outcome: CommandResult) -> List<Text> {
-  outcome.stdout.cut_text("\n\n").0.lines().map(line => "{line}")
-}
-
 test "counts that are judged on the wrong layout get a note" with scenarios {
   expect heading_of(judge_on(example, two_way_counts, "heralded laser run -l three-way")) == [
     "The counts favor heralded, by 9.62091e11 to 1",
@@ -1462,9 +1312,6 @@ test "each source gets just the note that it should, whichever way the run is wr
     long_run.note(name, chances, long_run.seen_without(ignored, seen), heading[0], rows)
   })
 }
-
-const no_such_run = "no run could give these counts. With (pulses), a line counts every pulse in "
-  + "which at least its detectors clicked, and a group that isn't listed counts 0"
 
 // What's added to that if only the lines that name these ignored detectors stand in the way.
 fn advice_on(names: Str) -> Text {
