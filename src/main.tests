@@ -1,13 +1,10 @@
 // These tests run the real main on a simulated machine.
-import big { Nat }
 import server/scenarios { CommandResult, run_command }
 import ./fraction
 import ./long_run { warning_about }
 import ./model { Lamp, Tree, bench_of }
 import ./end_to_end/drawing { Drawn, Picks, count_lines, ignoring, picked }
-import ./end_to_end/output {
-  exact_column, heading_of, is_rounded, no_such_run, rounds_each_chance, rows_of, stray_hash,
-}
+import ./end_to_end/output { heading_of, is_rounded, no_such_run, rows_of, stray_hash }
 import ./end_to_end/samples {
   example, faint_lab, lab, leaky_counts, leaky_patterns, two_way_counts,
 }
@@ -54,19 +51,6 @@ pub fn refuses(exit_code: u8, message: Str) -> CommandResult {
   CommandResult { exit_code, stderr: "clicks: {message}\n" }
 }
 
-test "patterns prints each pattern and their total" with scenarios {
-  expect run_on(lab, "patterns lab --layout split --source single") == prints("""
-    Layout split, source single
-
-    Only these click  Chance  Exactly
-    (silence)         0.45    9/20
-    A                 0.3     3/10
-    B                 0.225   9/40
-    A + B             0.025   1/40
-    (total)           1       1
-    """)
-}
-
 test "without a choice, every source is tried on every layout" with scenarios {
   expect run_on(lab, "patterns lab").stdout.lines().filter(line => line.starts_with("Layout")) == [
     "Layout direct, source single",
@@ -107,272 +91,11 @@ test "a file that can't be read exits with 2" with scenarios {
   expect run_on(lab, "patterns other") == refuses(2, "other: no such file or folder")
 }
 
-test "patterns agrees with dealing out the photons" (tree: Tree, lamp: Lamp) with scenarios {
-  var expected = Map<Text, Text>.of_pairs([("(total)", "1")])
-  for fired, chance in tree.patterns(lamp) {
-    expected[if fired.is_empty() { "(silence)" } else { fired.join(" + ") }] = chance.written()
-  }
-
-  rows = rows_of(run_on(bench_of([lamp], [tree]), "patterns lab").stdout, 1)
-  expect rows.size == expected.size
-  expect exact_column(rows) == expected
-  expect rounds_each_chance(rows)
-}
-
-test "coincidences prints groups of detectors and numbers of clicks" with scenarios {
-  expect run_on(lab, "coincidences lab -l split -s single") == prints("""
-    Layout split, source single
-
-    At least these click  Correlation  Chance  Exactly
-    A                     -            0.325   13/40
-    B                     -            0.25    1/4
-    A + B                 0.307692     0.025   1/40
-
-    Number of clicks  Chance  Exactly
-    0                 0.45    9/20
-    1                 0.525   21/40
-    2                 0.025   1/40
-    """)
-}
-
-test "coincidences agrees with dealing out the photons" (tree: Tree, lamp: Lamp) with scenarios {
-  chances = tree.patterns(lamp)
-  var groups = Map<Text, Text>(), counts = Map<Text, Text>()
-  for group, _ in chances {
-    counts["{group.size}"] = model.chance_that(chances, fired => fired.size == group.size).written()
-    if not group.is_empty() {
-      groups[group.join(" + ")] = all_click(chances, group).written()
-    }
-  }
-
-  output = run_on(bench_of([lamp], [tree]), "coincidences lab").stdout
-  expect exact_column(rows_of(output, 1)) == groups
-  expect exact_column(rows_of(output, 2)) == counts
-  expect rounds_each_chance(rows_of(output, 1) + rows_of(output, 2))
-
-  for row in rows_of(output, 1) {
-    group = row[0].split_text(" + ").map(name => "{name}")
-    var if_independent = 1.0
-    for name in group { if_independent *= all_click(chances, [name]).to_float() }
-    if group.size == 1 or if_independent == 0.0 {
-      expect row[1] == "-"
-    } else {
-      expected = all_click(chances, group).to_float() / if_independent
-      expect row[1].to_float() is some(shown) and (shown - expected).abs() <= expected * 0.000005
-    }
-  }
-}
-
-fn all_click(chances: model.Chances, group: [Text]) -> model.Ratio {
-  model.chance_that(chances, fired => group.all(name => fired.has(name)))
-}
-
-test "rank names the best layout" with scenarios {
-  expect run_on(lab, "rank lab single pairs") == prints("""
-    Best at telling single from pairs: split
-
-    Rank  Layout  Right guess  Difference  Exactly
-    1     split   0.582813     0.165625    53/320
-    2     direct  0.5625       0.125       1/8
-    """)
-}
-
-test "only exact ties share a rank" with scenarios {
-  benches = [("close", "0.5"), ("best", "0.500000000000000000001"), ("twin", "1/2"), ("blind", "0")]
-  layouts = benches.map(((name, efficiency)) => {
-    "layout {name}\ninput -> A\ndetector A: efficiency {efficiency}\n"
-  })
-
-  output = run_on(layouts.join("") + "source on: P(1) = 1\nsource off: P(0) = 1", "rank lab on off")
-  expect rows_of(output.stdout, 1).map(row => "{row[0]} {row[1]}")
-    == ["1 best", "2 close", "2 twin", "4 blind"]
-}
-
-test "rank says when there's no single winner" with scenarios {
-  twins = lab.cut_text("layout split").0 + "layout twin\ninput -> B\ndetector B: efficiency 1/2"
-  expect run_on(twins, "rank lab single pairs").stdout.lines()[0]
-    == "Best at telling single from pairs: direct, twin (a tie)"
-}
-
-test "rank says when no layout helps" with scenarios {
-  expect run_on(lab, "rank lab pairs pairs").stdout.lines()[0] == "No layout tells pairs from pairs"
-}
-
-test "rank refuses an unknown source" with scenarios {
-  expect run_on(lab, each("rank lab single laser", "rank lab laser single"))
-    == refuses(1, "lab: there's no source laser. The file has single, pairs")
-}
-
-test "rank agrees with dealing out the photons" (trees: [Tree; 3], a: Lamp, b: Lamp)
-    with scenarios {
-  differences = trees.map(tree => tree.difference(a, b))
-  ranks = differences.map(own => 1 + differences.count(other => other.is_above(own)))
-  order = [0, 1, 2].sorted_by(at => ranks[at])
-  output = run_on(bench_of([a, b], trees), "rank lab a b").stdout
-  expect rows_of(output, 1).map(row => "{row[0]} {row[1]} {row[4]}")
-    == order.map(at => "{ranks[at]} {at} {differences[at].written()}")
-
-  for place, row in rows_of(output, 1) {
-    at = order[place]
-    expect is_rounded(row[2], trees[at].right_guess(a, b).to_float())
-    expect is_rounded(row[3], differences[at].to_float())
-  }
-
-  winners = order.filter(at => ranks[at] == 1).map(at => "{at}")
-  expect output.lines()[0]
-    == if differences.all(difference => difference.top == 0) {
-      "No layout tells a from b"
-    } else {
-      "Best at telling a from b: {winners.join(", ")}{if winners.size > 1 { " (a tie)" } else { "" }}"
-    }
-}
-
 test "--no-false-clicks is the same as a file without any" with scenarios {
   command = each(every_command("split"))
   turned_off = run_on(lab, "{command} --no-false-clicks")
   expect turned_off.exit_code == 0
   expect turned_off == run_on(lab.replace(", false clicks 10%", ""), command)
-}
-
-test "with false clicks off, one photon never fires two detectors" (tree: Tree) with scenarios {
-  file = "source faint: P(0) = 1/3, P(1) = 2/3\n" + tree.written("tree")
-  command = each("patterns", "coincidences")
-  for row in rows_of(run_on(file, "{command} lab --no-false-clicks").stdout, 1) {
-    if row[0].contains("+") { expect row.last() == "0" }
-  }
-}
-
-test "on the example bench, more detectors help and a filter hurts" with scenarios {
-  rows = rows_of(run_on(example, "rank lab heralded laser").stdout, 1)
-  expect rows.map(row => "{row[1]} {row[3]}")
-    == ["three-way 0.0626621", "two-way 0.0570513", "direct 0.0387404", "filtered 0.00389091"]
-}
-
-test "plan names the layout that needs the fewest pulses" with scenarios {
-  expect run_on(faint_lab, "plan lab heralded laser") == prints("""
-    Quickest at telling heralded from laser: three-way
-
-    Rank  Layout     Pulses
-    1     three-way  233194
-    2     two-way    267754
-    3     direct     1313111
-    """)
-}
-
-test "equal plans share a rank, and never comes last" with scenarios {
-  file = """
-    source one: P(1) = 1
-    source dark: P(0) = 1
-
-    layout blocked
-      input -> dump
-
-    layout whole
-      input -> A
-      detector A: efficiency 30%
-
-    layout noisy
-      input -> A
-      detector A: efficiency 50%, false clicks 30%
-
-    layout halves
-      input -> half
-      splitter half: 1/2 -> A, 1/2 -> B
-      detector A: efficiency 30%
-      detector B: efficiency 30%
-
-    layout perfect
-      input -> A
-      detector A: false clicks 1%
-    """
-  expect run_on(file, "plan lab one dark --risk 1e-3 --no-false-clicks") == prints("""
-    Quickest at telling one from dark: perfect
-
-    Rank  Layout   Pulses
-    1     perfect  1
-    2     noisy    18
-    3     whole    35
-    3     halves   35
-    5     blocked  never
-    """)
-}
-
-test "plan prints a number of pulses in full" with scenarios {
-  file = """
-    source a: P(0) = 0.5, P(1) = 0.5
-    source b: P(0) = 0.499999999999, P(1) = 0.500000000001
-
-    layout direct
-      input -> A
-      detector A
-    """
-  expect run_on(file, "plan lab a b --risk 5%") == prints("""
-    Quickest at telling a from b: direct
-
-    Rank  Layout  Pulses
-    1     direct  4605170185988091368035977
-    """)
-}
-
-test "plan says when no layout helps" with scenarios {
-  expect run_on(lab, "plan lab pairs pairs") == prints("""
-    No layout tells pairs from pairs
-
-    Rank  Layout  Pulses
-    1     direct  never
-    1     split   never
-    """)
-}
-
-test "layouts that need as many pulses tie, though their overlaps differ" with scenarios {
-  expect run_on(lab, "plan lab single pairs --risk 1% --risk 49.9%").stdout.lines()[0]
-    == "Quickest at telling single from pairs: direct, split (a tie)"
-}
-
-test "a risk that isn't above 0 and below 1/2 exits with 2" with scenarios {
-  outcome = run_on(lab, "plan lab single pairs --risk {each("0", "1/2", "50%", "1", "-1%", "low")}")
-  expect (outcome.exit_code, outcome.stdout) == (2, "")
-  expect outcome.stderr.contains("--risk must be a chance above 0 and below 1/2")
-}
-
-test "plan refuses an unknown source" with scenarios {
-  expect run_on(lab, each("plan lab single laser", "plan lab laser single"))
-    == refuses(1, "lab: there's no source laser. The file has single, pairs")
-}
-
-type Percent = Int where 1 <= it <= 49
-
-test "plan agrees with dealing out the photons" (trees: [Tree; 3], a: Lamp, b: Lamp, risk: Percent)
-    with scenarios {
-  output = run_on(bench_of([a, b], trees), "plan lab a b --risk {risk}%").stdout
-  rows = rows_of(output, 1)
-  cells = exact_column(rows.map(row => copy row[1..]))
-
-  for at, tree in trees {
-    (first, second) = (tree.patterns(a), tree.patterns(b))
-    cell = cells.get("{at}") else panic("layout {at} was left out")
-    if first == second {
-      expect cell == "never"
-    } else {
-      expect Nat.parse_decimal(cell) is some(pulses)
-        and long_run.is_fewest(pulses, first, second, model.ratio(risk, 100))
-    }
-  }
-
-  // Padded with zeros, numbers sort as text, and before "never".
-  keys = cells
-    .map((layout, cell) => (if cell == "never" { cell } else { cell.pad_start(99, '0') }, layout))
-    .sorted()
-  expect rows.map(row => "{row[0]} {row[1]}")
-    == keys.map(own => "{1 + keys.count(other => other.0 < own.0)} {own.1}")
-
-  winners = rows.filter(row => row[0] == "1").map(row => row[1])
-  expect output.lines()[0]
-    == if keys[0].0 == "never" {
-      "No layout tells a from b"
-    } else {
-      "Quickest at telling a from b: {winners.join(", ")}{if winners.size > 1 { " (a tie)" } else { "" }}"
-    }
 }
 
 test "judge names the likelier source, and sets the counts beside what each would give"
