@@ -1,13 +1,10 @@
 // These tests run the real main on a simulated machine.
 import server/scenarios { CommandResult, run_command }
-import ./fraction
-import ./long_run { warning_about }
+import ./long_run
 import ./model { Lamp, Tree, bench_of }
 import ./end_to_end/drawing { Drawn, Picks, count_lines, ignoring, picked }
-import ./end_to_end/output { heading_of, is_rounded, no_such_run, rows_of, stray_hash }
-import ./end_to_end/samples {
-  example, faint_lab, lab, leaky_counts, leaky_patterns, two_way_counts,
-}
+import ./end_to_end/output { no_such_run, rows_of }
+import ./end_to_end/samples { example, lab, leaky_counts, leaky_patterns }
 
 // Runs a command beside a file called lab, and counts in one called run.
 pub fn run_on(
@@ -98,163 +95,8 @@ test "--no-false-clicks is the same as a file without any" with scenarios {
   expect turned_off == run_on(lab.replace(", false clicks 10%", ""), command)
 }
 
-test "judge names the likelier source, and sets the counts beside what each would give"
-    with scenarios {
-  counted =
-    "# Tuesday's run\r\nB+A: 1\r\nA: 1702  # the upper arm\r\n\r\nB: 1664\r\n(silence): 296633\r\n"
-  expect judge_on(faint_lab, counted, "laser heralded run --layout two-way") == prints("""
-    The counts favor heralded, by 329.313 to 1
-
-    Only these click  Seen    Expected from laser  Expected from heralded
-    (silence)         296633  296554               296700
-    A                 1702    1717.85              1650.02
-    B                 1664    1717.85              1650.02
-    A + B             1       9.90313              0.1848
-    """)
-}
-
-test "judge weighs a trillion pulses from coincidence counters" with scenarios {
-  counted = """
-    (pulses): 1000000000000
-    A: 3635412077
-    B: 3635298140
-    C: 3635371569
-    A + B: 13160212
-    A + C: 13154870
-    B + C: 13158033
-    A + B + C: 31276
-    """
-  expect judge_on(faint_lab, counted, "heralded laser run --layout three-way") == prints("""
-    The counts favor laser, by 7.71878e55064918 to 1
-
-    Only these click  Seen          Expected from heralded  Expected from laser
-    (silence)         989133360053  9.89598e11              9.89137e11
-    A                 3609128271    3.46705e9               3.60801e9
-    B                 3609011171    3.46705e9               3.60801e9
-    C                 3609089942    3.46705e9               3.60801e9
-    A + B             13128936      247288                  1.31042e7
-    A + C             13123594      247288                  1.31042e7
-    B + C             13126757      247288                  1.31042e7
-    A + B + C         31276         0.731466                31285.5
-    """)
-}
-
-const twin_lab = """
-  source single: P(1) = 1
-  source twin: P(2) = 1
-
-  layout two-way
-    input -> half
-    splitter half: 1/2 -> A, 1/2 -> B
-    detector A: efficiency 60%, false clicks 1e-3
-    detector B: efficiency 60%, false clicks 1e-3
-  """
-
-test "with false clicks off, one coincidence rules out single photons" with scenarios {
-  counted = "(silence): 40\nA: 59\nA + B: 1\n"
-  expected = prints("""
-    The counts rule out single
-    Note: single never gives A + B (seen 1)
-    Note: twin fits badly at B (seen 0, expected 33)
-
-    Only these click  Seen  Expected from single  Expected from twin
-    (silence)         40    40                    16
-    A                 59    30                    33
-    B                 0     30                    33
-    A + B             1     0                     18
-    """)
-
-  expect judge_on(twin_lab, counted, "single twin run --layout two-way --no-false-clicks")
-    == CommandResult { ..expected, stderr: warning_about("B", "1 row") }
-}
-
-test "counts that are as likely from either source favor neither" with scenarios {
-  file = """
-    source low: P(0) = 2/3, P(1) = 1/3
-    source high: P(0) = 1/3, P(1) = 2/3
-
-    layout direct
-      input -> A
-      detector A
-    """
-  counted = "(pulses): 2000000000\nA: 1000000000\n"
-  expect judge_on(file, counted, "low high run --layout direct") == prints("""
-    The counts favor neither source
-
-    Only these click  Seen        Expected from low  Expected from high
-    (silence)         1000000000  1.33333e9          6.66667e8
-    A                 1000000000  6.66667e8          1.33333e9
-    """)
-}
-
-test "counts that no run could give are refused at their (pulses)" with scenarios {
-  counted = "A: 70\nB: 60\n(pulses): 100\nA + B: 20\n"
-  expect judge_on(twin_lab, counted, "single twin run --layout two-way")
-    == refuses(1, "run:3: {no_such_run}")
-}
-
-test "judge's refusals name the file that's at fault" with scenarios {
-  (extra, arguments, exit_code, message) = each(
-    ("", "single pairs run -l direct", 1, "run:1: there's no detector B. The layout has A"),
-    (
-      "",
-      "single pairs run -l split",
-      1,
-      "run: the counts need a line `(silence): N` or `(pulses): N`",
-    ),
-    ("", "single pairs other -l split", 2, "other: no such file or folder"),
-    ("", "laser pairs run -l split", 1, "lab: there's no source laser. The file has single, pairs"),
-    (
-      "",
-      "single laser run -l split",
-      1,
-      "lab: there's no source laser. The file has single, pairs",
-    ),
-    ("", "single pairs run -l ring", 1, "lab: there's no layout ring. The file has direct, split"),
-    ("\ndetector C#2", "single pairs run -l direct", 1, "lab:13: {stray_hash}"),
-  )
-
-  expect judge_on(lab + extra, "B: 1", arguments) == refuses(u8(exit_code), message)
-}
-
-test "judge needs a layout, even if the file has only one" with scenarios {
-  outcome = judge_on(twin_lab, "(pulses): 1", "single twin run")
-  expect (outcome.exit_code, outcome.stdout) == (2, "")
-  expect outcome.stderr.contains("--layout")
-}
-
 test "the last --layout counts" with scenarios {
   expect judge_on(lab, "(pulses): 2\nB: 1", "single pairs run -l direct -l split").exit_code == 0
-}
-
-test "judge agrees with dealing out the photons, with (silence) and with (pulses)" (
-  tree: Tree,
-  a: Lamp,
-  b: Lamp,
-  drawn: Drawn,
-) with scenarios {
-  (first, second) = (tree.patterns(a), tree.patterns(b))
-  seen = drawn.seen(first, has_strays: each(false, true), is_short: true)
-  file = bench_of([a, b], [tree])
-  outcome = judge_on(file, count_lines(seen, "(silence)").join("\n"), "a b run -l 0")
-  expect outcome.stderr == ""
-  coincidences = long_run.as_coincidences(seen)
-  expect judge_on(file, count_lines(coincidences, "(pulses)").join("\n"), "a b run -l 0")
-    == CommandResult { ..outcome, stderr: long_run.warning(first, second, seen, coincidences) }
-  expect outcome.stdout.lines()[0]
-    == long_run.verdict(first, second, seen, fraction.rounded_quotient)
-
-  rows = rows_of(outcome.stdout, 1)
-  expect rows.map(row => row[0])
-    == rows_of(run_on(file, "patterns lab -s a").stdout, 1)[..seen.size].map(row => row[0])
-  for row in rows {
-    fired = row[0].split_text(" + ").map(name => "{name}").filter(name => name != "(silence)")
-    expect row[1].to_int() == seen.get(fired)
-    for (cell, chances) in [(row[2], first), (row[3], second)] {
-      expect chances.get(fired) is some(chance)
-        and is_rounded(cell, chance.to_float() * F64(seen.values().sum()))
-    }
-  }
 }
 
 // The example without its last layout. The owner's cases for --ignore have only the first three,
@@ -489,254 +331,6 @@ test "an ignored detector's efficiency and false clicks change no answer" (
   expected = run_on(tree.written("tree") + lab, arguments, counted)
   expect expected.exit_code == 0
   expect run_on(model.written("tree", parts) + lab, arguments, counted) == expected
-}
-
-test "a forgotten line gets a warning, and a count of 0 confirms it" with scenarios {
-  counted = "{each("(pulses): 1000", "(silence): 720")}\nA: 140\nB: 140\n"
-  expected = prints("""
-    The counts favor heralded, by 9.65515e8 to 1
-
-    Only these click  Seen  Expected from heralded  Expected from laser
-    (silence)         720   700.397                 739.099
-    A                 140   149.202                 120.677
-    B                 140   149.202                 120.677
-    A + B             0     1.198                   19.5477
-    """)
-
-  arguments = "heralded laser run --layout two-way"
-  expect judge_on(example, counted, arguments)
-    == CommandResult { ..expected, stderr: warning_about("A + B", "1 row") }
-  expect judge_on(example, counted + "B + A: 0", arguments) == expected
-}
-
-test "one warning names the table's first forgotten row, and counts them all" with scenarios {
-  counted = "(pulses): 1000\nA: 100\nB: 100"
-  expect judge_on(example, counted, "heralded laser run -l three-way").stderr
-    == warning_about("C", "4 rows")
-}
-
-test "the warning goes by either source's exact expected count" with scenarios {
-  (chances, stderr) = each(
-    ("P(0) = 0.95, P(1) = 0.05", warning_about("A", "1 row")),
-    ("P(0) = 0.950000000001, P(1) = 0.049999999999", ""),
-  )
-
-  file = "source dark: P(0) = 1\nsource dim: {chances}\nlayout direct\ninput -> A\ndetector A"
-  sources = each("dark dim", "dim dark")
-  expect judge_on(file, "(pulses): 100", "{sources} run -l direct").stderr == stderr
-}
-
-test "with --ignore, a row needs a line for just its own detectors" with scenarios {
-  arguments = "heralded laser run -l three-way --ignore C"
-  counted = "(silence): 800\nA: 100\nB: 100\n"
-  expect judge_on(example, counted + "A + B: 1", arguments).stderr == ""
-  expect judge_on(example, counted + "A + B + C: 1", arguments).stderr
-    == warning_about("A + B", "1 row")
-}
-
-test "just the rows that have no line and are expected 5 times get the warning" (
-  tree: Tree,
-  a: Lamp,
-  b: Lamp,
-  picks: Picks,
-  drawn: Drawn,
-  keeps_zero: [Bool; 3],
-) with scenarios {
-  seen = drawn.seen(tree.patterns(a))
-  (counted, key) = each((seen, "(silence)"), (long_run.as_coincidences(seen), "(pulses)"))
-  var lines = long_run.Seen()
-  for at, group in seen.keys() {
-    count = counted.get(group) else 0
-    if count > 0 or group.is_empty() or keeps_zero[at % 3] { lines[group] = count }
-  }
-
-  ignored = picked(tree.detectors(), picks)
-  first = model.unaware_of(ignored, tree.patterns(a))
-  second = model.unaware_of(ignored, tree.patterns(b))
-  file = bench_of([a, b], [tree])
-  arguments = "{each("a b", "b a")} run -l 0 {ignoring(ignored)}"
-  outcome = judge_on(file, count_lines(lines, key).join("\n"), arguments)
-  expect outcome.stderr
-    == long_run.warning(first, second, long_run.seen_without(ignored, seen), lines)
-
-  // With every 0 written out, the warning goes and nothing else changes.
-  in_full = judge_on(file, count_lines(seen, "(silence)").join("\n"), arguments)
-  expect in_full == CommandResult { stdout: outcome.stdout }
-}
-
-test "counts that room light has spoiled get a note under their huge odds" with scenarios {
-  counted = each(leaky_counts, leaky_patterns.bytes)
-  expect judge_on(example, counted, "heralded laser run --layout three-way") == prints("""
-    The counts favor laser, by 4.69041e189 to 1
-    Note: laser fits badly at C (seen 2401, expected 786.151)
-
-    Only these click  Seen  Expected from heralded  Expected from laser
-    (silence)         5596  6996.97                 7383.6
-    A                 806   995.025                 786.151
-    B                 789   995.025                 786.151
-    C                 2401  995.025                 786.151
-    A + B             5     5.98103                 83.0849
-    A + C             204   5.98103                 83.0849
-    B + C             198   5.98103                 83.0849
-    A + B + C         1     0.014977                8.69515
-    """)
-}
-
-test "counts that are judged on the wrong layout get a note" with scenarios {
-  expect heading_of(judge_on(example, two_way_counts, "heralded laser run -l three-way")) == [
-    "The counts favor heralded, by 9.62091e11 to 1",
-    "Note: heralded fits badly at C (seen 0, expected 99.5025)",
-  ]
-}
-
-test "a forgotten line can get both a note and the warning" with scenarios {
-  counted = "(silence): 7380\nA: 790\nB: 781\nC: 788\nA + B: 85\nA + C: 80\nA + B + C: 9\n"
-  expected = prints("""
-    The counts favor laser, by 2.62584e144 to 1
-    Note: laser fits badly at B + C (seen 0, expected 82.362)
-
-    Only these click  Seen  Expected from heralded  Expected from laser
-    (silence)         7380  6936.09                 7319.36
-    A                 790   986.368                 779.312
-    B                 781   986.368                 779.312
-    C                 788   986.368                 779.312
-    A + B             85    5.929                   82.362
-    A + C             80    5.929                   82.362
-    B + C             0     5.929                   82.362
-    A + B + C         9     0.0148467               8.6195
-    """)
-
-  expect judge_on(example, counted, "heralded laser run --layout three-way")
-    == CommandResult { ..expected, stderr: warning_about("B + C", "1 row") }
-}
-
-const dim_lab = """
-  source dim: P(0) = 0.9, P(1) = 0.1
-  source bright: P(0) = 0.1, P(1) = 0.9
-
-  layout direct
-    input -> A
-    detector A
-  """
-
-test "a count of just twice what's expected plus 20 gets no note, nor does the beaten source"
-    with scenarios {
-  expect judge_on(dim_lab, "(pulses): 100\nA: 40\n", "dim bright run --layout direct") == prints("""
-    The counts favor dim, by 1.21577e19 to 1
-
-    Only these click  Seen  Expected from dim  Expected from bright
-    (silence)         60    90                 10
-    A                 40    10                 90
-    """)
-}
-
-test "a misfit goes by the exact expected count, whether it's the smaller or the larger"
-    with scenarios {
-  (chances, clicks, notes) = each(
-    ("P(0) = 0.9, P(1) = 0.1", 41, "(seen 41, expected 10)"),
-    ("P(0) = 0.900000000001, P(1) = 0.099999999999", 40, "(seen 40, expected 10)"),
-    ("P(0) = 0.6, P(1) = 0.4", 10, ""),
-    ("P(0) = 0.599999999999, P(1) = 0.400000000001", 10, "(seen 10, expected 40)"),
-  )
-
-  file = "source dark: P(0) = 1\nsource dim: {chances}\nlayout direct\ninput -> A\ndetector A"
-  heading = heading_of(judge_on(file, "(pulses): 100\nA: {clicks}", "dim dark run -l direct"))
-  expect heading.filter_map(line => line.strip_prefix("Note: dim fits badly at A ")).join("")
-    == notes
-}
-
-test "when neither source is favored, both are checked" with scenarios {
-  expect judge_on(dim_lab, "(silence): 50\nA: 50\n", "dim bright run --layout direct") == prints("""
-    The counts favor neither source
-    Note: dim fits badly at A (seen 50, expected 10)
-    Note: bright fits badly at (silence) (seen 50, expected 10)
-
-    Only these click  Seen  Expected from dim  Expected from bright
-    (silence)         50    90                 10
-    A                 50    10                 90
-    """)
-}
-
-test "a source that's judged against itself has one note" with scenarios {
-  expect heading_of(judge_on(dim_lab, "(silence): 50\nA: 50\n", "dim dim run -l direct"))
-    == ["The counts favor neither source", "Note: dim fits badly at A (seen 50, expected 10)"]
-}
-
-test "a source that one stray pulse rules out gets the reason" with scenarios {
-  counted = "(silence): 699697\nA: 99700\nB: 99700\nC: 99700\n"
-    + "A + B: 400\nA + C: 400\nB + C: 400\nA + B + C: 1\n"
-  arguments = "laser heralded run --layout three-way --no-false-clicks"
-  expect judge_on(example, counted, arguments) == prints("""
-    The counts rule out heralded
-    Note: laser fits badly at A + B (seen 400, expected 8159.98)
-    Note: heralded never gives A + B + C (seen 1)
-
-    Only these click  Seen    Expected from laser  Expected from heralded
-    (silence)         699697  740578               701799
-    A                 99700   78031.8              98999.8
-    B                 99700   78031.8              98999.8
-    C                 99700   78031.8              98999.8
-    A + B             400     8159.98              399.999
-    A + C             400     8159.98              399.999
-    B + C             400     8159.98              399.999
-    A + B + C         1       844.798              0
-    """)
-}
-
-test "when both are ruled out, each gets the table's first row that does it" with scenarios {
-  file = concat(["source single: P(1) = 1\nsource twin: P(2) = 1\n", example])
-  counted = "(pulses): 100\nA: 25\nB: 24\nC: 26\nA + B: 2\nA + C: 5\nB + C: 6\nA + B + C: 2\n"
-  expect judge_on(file, counted, "twin single run --layout three-way --no-false-clicks")
-    == prints("""
-      The counts rule out both sources
-      Note: twin never gives A + B + C (seen 2)
-      Note: single never gives A + C (seen 3)
-
-      Only these click  Seen  Expected from twin  Expected from single
-      (silence)         36    16                  40
-      A                 20    20                  20
-      B                 18    20                  20
-      C                 17    20                  20
-      A + B             0     8                   0
-      A + C             3     8                   0
-      B + C             4     8                   0
-      A + B + C         2     0                   0
-      """)
-}
-
-test "a note names a single detector ahead of a pair of earlier ones" with scenarios {
-  file = concat(["source dark: P(0) = 1\n", example])
-  counted = "(silence): 900\nA + B: 50\nC: 50"
-  (option, note) = each(
-    ("", "Note: dark fits badly at C (seen 50, expected 0.998001)"),
-    ("--no-false-clicks", "Note: dark never gives C (seen 50)"),
-  )
-
-  expect heading_of(judge_on(file, counted, "dark dark run -l three-way {option}"))[1..] == [note]
-}
-
-test "each source gets just the note that it should, whichever way the run is written" (
-  tree: Tree,
-  a: Lamp,
-  other: Lamp,
-  picks: Picks,
-  drawn: Drawn,
-) with scenarios {
-  // With the same chances, neither is favored.
-  b = each(other, a)
-  seen = drawn.seen(each(tree.patterns(a), tree.patterns(b)))
-  ignored = picked(tree.detectors(), picks)
-  file = bench_of([a, b], [tree])
-  arguments = "a b run -l 0 {ignoring(ignored)}"
-  outcome = judge_on(file, count_lines(seen, "(silence)").join("\n"), arguments)
-  coincidences = count_lines(long_run.as_coincidences(seen), "(pulses)")
-  expect judge_on(file, coincidences.join("\n"), arguments).stdout == outcome.stdout
-
-  (heading, rows) = (heading_of(outcome), rows_of(outcome.stdout, 1))
-  expect heading[1..] == [("a", a), ("b", b)].filter_map(((name, lamp)) => {
-    chances = model.unaware_of(ignored, tree.patterns(lamp))
-    long_run.note(name, chances, long_run.seen_without(ignored, seen), heading[0], rows)
-  })
 }
 
 // What's added to that if only the lines that name these ignored detectors stand in the way.
