@@ -16,6 +16,25 @@ test "a layout whose paths rejoin prints no numbers" with scenarios {
   expect run_on(rejoined, "patterns lab") == refuses(1, message)
 }
 
+test "an interferometer is refused, though another layout was asked for" with scenarios {
+  file = """
+    source one: P(1) = 1
+    layout direct
+      input -> A
+      detector A: efficiency 1, false clicks 0
+    layout interferometer
+      input -> first
+      splitter first: 1/2 -> arm, 1/2 -> second
+      filter arm: 1 -> second
+      splitter second: 1/2 -> A, 1/2 -> B
+      detector A
+      detector B
+    """
+  message = "lab:8: paths rejoin at second, which a beam on line 7 also enters. "
+    + "Layout interferometer is refused, since the calculation leaves out interference"
+  expect run_on(file, "patterns lab --layout direct") == refuses(1, message)
+}
+
 // The line of a part, in a file that begins with its layout.
 fn line_of(parts: [model.Part], at: Size) -> Int {
   2 + (model.file_order(parts).find(at) else panic("every part has a line"))

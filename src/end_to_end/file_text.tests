@@ -59,6 +59,13 @@ test "comments may have tabs, more #s or nothing in them" with scenarios {
     """)
 }
 
+test "a stray # doesn't get ahead of a mistake on an earlier line" with scenarios {
+  expect run_on("layout\ndetector A#2", "patterns lab")
+    == refuses(1, "lab:1: expected `layout NAME`, but found `layout`")
+  expect judge_on(lab, "B: 1\nA: 1#2", "single pairs run -l direct")
+    == refuses(1, "run:1: there's no detector B. The layout has A")
+}
+
 test "a comment at the end of any line changes no answer" (
   tree: Tree,
   remarks: [(Remark, Text)?; 5],

@@ -1,11 +1,11 @@
 // What --ignore does to a run's counts.
 import server/scenarios { CommandResult }
-import ../long_run
+import ../long_run { warning_about }
 import ../main { judge_on, prints, refuses }
 import ../model { Lamp, Tree, bench_of }
 import ./drawing { Drawn, Picks, count_lines, ignoring, picked }
 import ./output { no_such_run }
-import ./samples { example, leaky_counts, leaky_patterns }
+import ./samples { example, leaky_counts, leaky_patterns, three_way_lab }
 
 test "a run with a leaky detector is judged by the others, whichever way it's written"
     with scenarios {
@@ -34,6 +34,23 @@ test "a run with a dead detector is judged by the others" with scenarios {
       B                 89    100.101                 86.9236
       A + B             9     0.599601                9.178
       """)
+}
+
+test "with the first detector ignored, its lines add to the others' rows but don't confirm them"
+    with scenarios {
+  counted = "A: 40\rB: 20 # the upper arm\rC: 31\r\rB + A: 8\rC + A + B: 1\r(silence): 100\r"
+  expected = prints("""
+    The counts favor one, by 405160 to 1
+
+    Only these click  Seen  Expected from one  Expected from pairs
+    (silence)         140   137.214            154.856
+    B                 28    31.086             17.8992
+    C                 31    31.086             17.8992
+    B + C             1     0.614              9.3458
+    """)
+
+  expect judge_on(three_way_lab, counted, "one pairs run --layout three --ignore A")
+    == CommandResult { ..expected, stderr: warning_about("B + C", "1 row") }
 }
 
 test "with --ignore, a run is judged as if those detectors had never been there" (
@@ -78,6 +95,12 @@ test "a refusal says when an ignored detector's lines caused it" with scenarios 
   counted = leaky_counts.replace("C: 2804", "C: 9900")
   expect judge_on(example, counted, "heralded laser run --layout three-way --ignore C")
     == refuses(1, "run:2: {no_such_run}{advice_on("C")}")
+}
+
+test "a line that's wrong in itself gets no advice about ignored detectors" with scenarios {
+  counted = "(pulses): 200\nA: 30\nB: 29\nC: 12x\nA + B: 1\n"
+  expect judge_on(three_way_lab, counted, "one pairs run --layout three --ignore C")
+    == refuses(1, "run:4: expected a whole number in digits, but found `12x`")
 }
 
 test "a refusal points to the ignored detectors just when deleting their lines would end it" (

@@ -105,6 +105,17 @@ test "a source that's judged against itself has one note" with scenarios {
     == ["The counts favor neither source", "Note: dim fits badly at A (seen 50, expected 10)"]
 }
 
+test "a source that's judged against itself keeps both of its columns" with scenarios {
+  expect judge_on(dim_lab, "(pulses): 100\nA: 41\n", "dim dim run --layout direct") == prints("""
+    The counts favor neither source
+    Note: dim fits badly at A (seen 41, expected 10)
+
+    Only these click  Seen  Expected from dim  Expected from dim
+    (silence)         59    90                 90
+    A                 41    10                 10
+    """)
+}
+
 test "a source that one stray pulse rules out gets the reason" with scenarios {
   counted = "(silence): 699697\nA: 99700\nB: 99700\nC: 99700\n"
     + "A + B: 400\nA + C: 400\nB + C: 400\nA + B + C: 1\n"

@@ -5,7 +5,7 @@ import ../long_run
 import ../main { prints, refuses, run_on }
 import ../model { Lamp, Tree, bench_of }
 import ./output { exact_column, rows_of }
-import ./samples { faint_lab, lab }
+import ./samples { close_lab, faint_lab, lab }
 
 test "plan names the layout that needs the fewest pulses" with scenarios {
   expect run_on(faint_lab, "plan lab heralded laser") == prints("""
@@ -86,6 +86,18 @@ test "plan says when no layout helps" with scenarios {
 test "layouts that need as many pulses tie, though their overlaps differ" with scenarios {
   expect run_on(lab, "plan lab single pairs --risk 1% --risk 49.9%").stdout.lines()[0]
     == "Quickest at telling single from pairs: direct, split (a tie)"
+}
+
+test "every layout that needs the fewest pulses is a winner" with scenarios {
+  expect run_on(close_lab, "plan lab one dark") == prints("""
+    Quickest at telling one from dark: close, whole, halves (a tie)
+
+    Rank  Layout  Pulses
+    1     close   12
+    1     whole   12
+    1     halves  12
+    4     blind   never
+    """)
 }
 
 test "a risk that isn't above 0 and below 1/2 exits with 2" with scenarios {

@@ -3,7 +3,7 @@ import server/scenarios
 import ../main { prints, refuses, run_on }
 import ../model { Lamp, Tree, bench_of }
 import ./output { is_rounded, rows_of }
-import ./samples { example, lab }
+import ./samples { close_lab, example, lab }
 
 test "rank names the best layout" with scenarios {
   expect run_on(lab, "rank lab single pairs") == prints("""
@@ -38,8 +38,40 @@ test "rank says when there's no single winner" with scenarios {
     == "Best at telling single from pairs: direct, twin (a tie)"
 }
 
+test "a layout that only rounds to the best difference is no winner" with scenarios {
+  expect run_on(close_lab, "rank lab one dark") == prints("""
+    Best at telling one from dark: whole, halves (a tie)
+
+    Rank  Layout  Right guess  Difference  Exactly
+    1     whole   0.75         0.5         1/2
+    1     halves  0.75         0.5         1/2
+    3     close   0.75         0.5         4999999999/10000000000
+    4     blind   0.5          0           0
+    """)
+}
+
 test "rank says when no layout helps" with scenarios {
   expect run_on(lab, "rank lab pairs pairs").stdout.lines()[0] == "No layout tells pairs from pairs"
+}
+
+test "layouts on which different sources look alike share rank 1, and none wins" with scenarios {
+  file = """
+    source one: P(1) = 1
+    source two: P(2) = 1
+    layout perfect
+      input -> A
+      detector A: efficiency 1, false clicks 0
+    layout stuck
+      input -> A
+      detector A: efficiency 1/2, false clicks 1
+    """
+  expect run_on(file, "rank lab one two") == prints("""
+    No layout tells one from two
+
+    Rank  Layout   Right guess  Difference  Exactly
+    1     perfect  0.5          0           0
+    1     stuck    0.5          0           0
+    """)
 }
 
 test "rank refuses an unknown source" with scenarios {

@@ -38,6 +38,36 @@ pub const faint_lab = """
     detector C: efficiency 52%, false clicks 1e-6
   """
 
+// `whole` and `halves` catch half of the light, and `close` catches a hair less.
+pub const close_lab = """
+  source one: P(1) = 1
+  source dark: P(0) = 1
+  layout close
+    input -> A
+    detector A: efficiency 4999999999/10000000000, false clicks 0
+  layout whole
+    input -> A
+    detector A: efficiency 1/2, false clicks 0
+  layout blind
+    input -> dump
+  layout halves
+    input -> s
+    splitter s: 1/2 -> A, 1/2 -> B
+    detector A: efficiency 1/2, false clicks 0
+    detector B: efficiency 1/2, false clicks 0
+  """
+
+pub const three_way_lab = """
+  source one: P(0) = 1/2, P(1) = 1/2
+  source pairs: P(0) = 3/4, P(2) = 1/4
+  layout three
+    input -> s
+    splitter s: 1/3 -> A, 1/3 -> B, 1/3 -> C
+    detector A: efficiency 9/10, false clicks 1/100
+    detector B: efficiency 9/10, false clicks 1/100
+    detector C: efficiency 9/10, false clicks 1/100
+  """
+
 pub const example: [u8] = embed "../../examples/lab.bench"
 pub const two_way_counts: [u8] = embed "../../examples/two-way.counts"
 pub const leaky_counts: [u8] = embed "../../examples/leaky.counts"

@@ -46,6 +46,54 @@ test "coincidences prints groups of detectors and numbers of clicks" with scenar
     """)
 }
 
+test "a group with a detector that never clicks has no correlation" with scenarios {
+  file = """
+    source one: P(1) = 1
+    source pair: P(2) = 1
+    layout three
+      input -> s
+      splitter s: 1/2 -> A, 1/3 -> B, 1/6 -> C
+      detector A: efficiency 1, false clicks 1/10
+      detector B: efficiency 1, false clicks 1/10
+      detector C: efficiency 0, false clicks 1/10
+    """
+  expect run_on(file, "coincidences lab --no-false-clicks") == prints("""
+    Layout three, source one
+
+    At least these click  Correlation  Chance    Exactly
+    A                     -            0.5       1/2
+    B                     -            0.333333  1/3
+    C                     -            0         0
+    A + B                 0            0         0
+    A + C                 -            0         0
+    B + C                 -            0         0
+    A + B + C             -            0         0
+
+    Number of clicks  Chance    Exactly
+    0                 0.166667  1/6
+    1                 0.833333  5/6
+    2                 0         0
+    3                 0         0
+
+    Layout three, source pair
+
+    At least these click  Correlation  Chance    Exactly
+    A                     -            0.75      3/4
+    B                     -            0.555556  5/9
+    C                     -            0         0
+    A + B                 0.8          0.333333  1/3
+    A + C                 -            0         0
+    B + C                 -            0         0
+    A + B + C             -            0         0
+
+    Number of clicks  Chance     Exactly
+    0                 0.0277778  1/36
+    1                 0.638889   23/36
+    2                 0.333333   1/3
+    3                 0          0
+    """)
+}
+
 fn all_click(chances: model.Chances, group: [Text]) -> model.Ratio {
   model.chance_that(chances, fired => group.all(name => fired.has(name)))
 }
