@@ -3,6 +3,7 @@ import ./layout { Layout, Part, Rejoin }
 import ./mistake { Mistake }
 import ./source { Source }
 import ./statement
+import ./text_file
 
 // Each is in the order of the file.
 pub data Bench { sources: Map<Text, Source>, layouts: List<Layout> }
@@ -13,10 +14,8 @@ data Draft { name: Text, line: Int, parts: List<Part> }
 // Fails with a Mistake if anything is wrong, even in a layout that the command won't use.
 pub fn parse(contents: [u8]) -> Bench {
   var sources = Map<Text, Source>(), drafts = List<Draft>(), layout_names = Set<Text>()
-  for index, content in decode(contents).lines() {
-    line = index + 1
-    said = statement.parse(content, line) else continue
-    match take said {
+  text_file.for_each_line(contents, (content, line) => {
+    match statement.parse(content, line) {
       :source(name, source) => {
         if sources.has(name) {
           fail Mistake { line, message: "there's already a source {name}" }
@@ -37,22 +36,9 @@ pub fn parse(contents: [u8]) -> Bench {
         draft.parts.push(part)
       }
     }
-  }
+  })
 
   Bench { sources, layouts: drafts.map(draft => draft.finish()) }
-}
-
-// Returns the file's text with LF at the end of each line, where it may have CR LF or a lone CR,
-// and without a byte-order mark.
-pub fn decode(contents: [u8]) -> Text {
-  unmarked = contents.strip_prefix("\u{feff}") else contents
-  bytes = unmarked.replace("\r\n", "\n").replace("\r", "\n")
-  if bytes.find_invalid_utf8() is some(at) {
-    line = bytes[..at].count(byte => byte == '\n') + 1
-    fail Mistake { line, message: "this line isn't UTF-8 text. Save the file as UTF-8" }
-  }
-
-  bytes.into_text() else panic("no invalid byte was found")
 }
 
 fn Draft.finish(self) -> Layout {

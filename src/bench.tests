@@ -109,6 +109,7 @@ test "nothing that's typed into a line as part of a word makes the rest of it go
   mark = each_mark()
   typed = each("{mark}", " {mark}2", "\t{mark}2")
   for at in 1..=line.size {
-    expect statement.parse("{line[..at]}{typed}{line[at..]} ?", 7) fails Mistake { line: 7, .. }
+    file = "\n\n{line[..at]}{typed}{line[at..]} ?"
+    expect statement.read_line(file) fails Mistake { line: 3, .. }
   }
 }

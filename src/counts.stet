@@ -1,11 +1,11 @@
 // Reads the counts of one run. README.md describes the format.
 import big { Nat, power }
-import ./bench
 import ./clicks { total }
 import ./coincidence { are_counted_as, are_equal }
-import ./mistake { Mistake }
+import ./fraction
+import ./mistake { Mistake, expected }
 import ./optics { Detector }
-import ./statement
+import ./text_file
 
 // Pattern p was seen in seen[p] of the pulses.
 pub data Run { seen: List<Nat>, pulses: Nat }
@@ -144,14 +144,11 @@ fn run_of(listed: [Nat], detector_count: Size, kind: Kind, line: Int) -> Run {
 
 fn read_lines(contents: [u8], detectors: [Text]) -> Sheet {
   var key: Key? = none, groups = Map<List<Size>, Nat>()
-  for index, text in bench.decode(contents).lines() {
-    line = index + 1
-    content = statement.without_comment(text, line).trim()
-    if content.is_empty() { continue }
-
+  text_file.for_each_line(contents, (content, line) => {
     (head, some(digits)) =
-      content.cut(':') else fail statement.expected("a count, as in `A + B: 12`", content, line)
-    count = parse_count(digits.trim(), line)
+      content.cut(':') else fail expected("a count, as in `A + B: 12`", content, line)
+    count = fraction.parse_whole(digits.trim())
+      else fail expected("a whole number in digits", digits.trim(), line)
     label = head.trim()
     if label is "(silence)" | "(pulses)" {
       if key is some(first) {
@@ -164,14 +161,9 @@ fn read_lines(contents: [u8], detectors: [Text]) -> Sheet {
       if groups.has(group) { fail Mistake { line, message: "{label} is given twice" } }
       groups[group] = count
     }
-  }
+  })
 
   Sheet { key: key else fail NoLength {}, groups }
-}
-
-fn parse_count(digits: Str, line: Int) -> Nat {
-  Nat.parse_decimal(digits, max_digits: digits.size)
-    else fail statement.expected("a whole number in digits", digits, line)
 }
 
 fn parse_group(label: Str, detectors: [Text], line: Int) -> List<Size> {
@@ -191,7 +183,7 @@ fn parse_group(label: Str, detectors: [Text], line: Int) -> List<Size> {
 }
 
 fn unknown_detector(name: Str, detectors: [Text], line: Int) -> Mistake {
-  if name.is_empty() { return statement.expected("a detector's name", name, line) }
+  if name.is_empty() { return expected("a detector's name", name, line) }
 
   known = if detectors.is_empty() { "none" } else { detectors.join(", ") }
   Mistake { line, message: "there's no detector {name}. The layout has {known}" }

@@ -216,7 +216,8 @@ fn parse_decimal(text: Str) -> Fraction? {
   Fraction(digits, Nat.from_u64(1)).times(power_of_ten(Int(exponent) - decimals.size))
 }
 
-fn parse_whole(digits: Str) -> Nat? { Nat.parse_decimal(digits, max_digits: digits.size) }
+// Reads nothing but digits, however many.
+pub fn parse_whole(digits: Str) -> Nat? { Nat.parse_decimal(digits, max_digits: digits.size) }
 
 fn power_of_ten(exponent: Int) -> Fraction {
   power = Nat.from_u64(10).pow(exponent.abs())

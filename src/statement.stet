@@ -2,19 +2,15 @@
 import unicode
 import ./fraction { Fraction }
 import ./layout { Action, Beam, Part, Sensor }
-import ./mistake { Mistake }
+import ./mistake { Mistake, expected }
 import ./source { PhotonCount, Source }
 
 pub type Statement = source(Text, Source) | layout(Text) | part(Part)
 
 const dump = "dump"
-const blank = ascii_set(" \t")
 
-// Returns none for a blank line or a comment.
-pub fn parse(text: Str, line: Int) -> Statement? {
-  content = without_comment(text, line).trim()
-  if content.is_empty() { return none }
-
+// `content` is what the line says, with no comment and no space around it.
+pub fn parse(content: Str, line: Int) -> Statement {
   (before_arrow, after_arrow) = content.cut_text("->")
   if before_arrow.trim() == layout.input and after_arrow is some(target) {
     beam = Beam { share: fraction.one(), to: parse_target(target, line), line }
@@ -33,40 +29,6 @@ pub fn parse(text: Str, line: Int) -> Statement? {
   }
 }
 
-// A # that might be part of a name, as in APD#2 or APD #2, is refused, since the line would often
-// make sense without what follows it.
-pub fn without_comment(text: Str, line: Int) -> Str {
-  // Nothing is dropped but a comment, and no comment is kept.
-  claim if succeeds { text.starts_with(result) and not result.has('#') }
-  claim if succeeds {
-    result.size == text.size or can_begin_comment(text.bytes, result.size)
-  }
-
-  // A line is refused exactly when it has a # that's in no comment.
-  claim succeeds == every at in 0..text.size {
-    if text[at] == '#' {
-      any start in 0..=at { can_begin_comment(text.bytes, start) }
-    }
-  }
-
-  at = text.bytes.find('#') else return text
-  starts_line = text.bytes.skip(0, blank) == at
-  space_follows = at + 1 == text.size or blank.has(text[at + 1])
-  if starts_line or (blank.has(text[at - 1]) and space_follows) { return text[..at] }
-
-  message =
-    "a name or a number can't have a `#`, and a comment needs a space on each side of its `#`"
-  fail Mistake { line, message }
-}
-
-spec fn can_begin_comment(text: [u8], at: Int) -> Bool {
-  if text.get(at) != '#' { return false }
-  is_first = every i in 0..at { text[i] is ' ' | '\t' }
-  has_space_before = text.get(at - 1) is some(' ' | '\t')
-  has_space_after = text.get(at + 1) is some(' ' | '\t') | none
-  is_first or (has_space_before and has_space_after)
-}
-
 // How a line that begins like this one should be written.
 fn form_of(head: Str) -> Str {
   match head.words().first() else "" {
@@ -78,11 +40,6 @@ fn form_of(head: Str) -> Str {
     "detector" => "`detector NAME: efficiency CHANCE, false clicks CHANCE`"
     else => "source, layout, input, splitter, filter or detector"
   }
-}
-
-pub fn expected(wanted: Str, found: Str, line: Int) -> Mistake {
-  shown = if found.is_empty() { "nothing" } else { "`{found}`" }
-  Mistake { line, message: "expected {wanted}, but found {shown}" }
 }
 
 // A name can't begin with a dash, which on the command line would make it an option.

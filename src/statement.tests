@@ -1,7 +1,15 @@
 import ./helpers { number, source_of }
+import ./text_file
+
+// What a file's one statement says. It's none if there are only blank lines and comments.
+pub fn read_line(text: Str) -> Statement? {
+  var said: Statement? = none
+  text_file.for_each_line(text, (content, line) => { said = parse(content, line) })
+  said
+}
 
 fn action_of(text: Str) -> Action {
-  some(:part(part)) = parse(text, 1) else panic("not a part: {text}")
+  some(:part(part)) = read_line(text) else panic("not a part: {text}")
   part.action
 }
 
@@ -12,15 +20,15 @@ fn sensor(efficiency: Str, false_clicks: Str) -> Action {
 }
 
 fn complaint(text: Str) -> Text {
-  _ = parse(text, 1) catch mistake { return mistake.message }
+  _ = read_line(text) catch mistake { return mistake.message }
   "accepted"
 }
 
-test "blank lines and comments say nothing" { expect parse(each("", " \t", " # a: b"), 1) is none }
+test "blank lines and comments say nothing" { expect read_line(each("", " \t", " # a: b")) is none }
 
 test "a # that starts a line begins a comment, whatever follows it" {
   comment = each("#", "#2", "## APD#2, efficiency 10%", "# 45° #")
-  expect parse("{each("", " ", "\t \t")}{comment}", 1) is none
+  expect read_line("{each("", " ", "\t \t")}{comment}") is none
 }
 
 test "after other text, a comment has a space or a tab on each side of its #" {
@@ -40,12 +48,12 @@ test "a serial number with a space after its # is a comment" {
 }
 
 test "a source's counts may have gaps, and come in any order" {
-  expect parse("source pairs: P(2) = 25%, P(0)=3/4  # dim", 1)
+  expect read_line("source pairs: P(2) = 25%, P(0)=3/4  # dim")
     == :source("pairs", source_of("3/4 0 1/4"))
 }
 
 test "each kind of part is read" {
-  expect parse("layout Prüfung-2.b", 1) == :layout("Prüfung-2.b")
+  expect read_line("layout Prüfung-2.b") == :layout("Prüfung-2.b")
   expect action_of("input->half") == :passes([beam("1", "half")])
   expect action_of("filter dim: 10% -> A") == :passes([beam("0.1", "A")])
   expect action_of("splitter s: 1/3 -> A, 0.5 -> dump")
