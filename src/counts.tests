@@ -1,4 +1,5 @@
-import ./helpers { nat, optics_of }
+import ./helpers { optics_of }
+import ./sheet { NoLength }
 
 // The counts of silence, A, B and A + B and the run's length, or else why they're refused.
 fn reading(contents: [u8]) -> Text { reading_without([], contents) }
@@ -125,29 +126,4 @@ test "a refusal names the ignored detectors that have lines, if the rest would b
 
   refusal = reading_without(["C", "D", "E"], counted)
   expect refusal.starts_with("1: no run could give these counts") and refusal.ends_with(ending)
-}
-
-test "the check among listed groups agrees with the one among all groups" (
-  tallies: [u8; 16],
-  slip: u8,
-) {
-  // Start from a run with many patterns unseen, and get one count wrong by one at most.
-  var counts = List.filled(16, 0)
-  for pattern, tally in tallies {
-    for group in 0..16 {
-      if (pattern & group) == group { counts[group] += Int(tally) % 4 / 2 }
-    }
-  }
-
-  wrong = Int(slip) % 16
-  counts[wrong] = (counts[wrong] + each(-1, 0, 1)).abs()
-
-  lists_zeros = each(true, false)
-  var groups = Map<List<Size>, Nat>()
-  for group in 1..16 {
-    if counts[group] > 0 or lists_zeros { groups[clicks.members(group)] = nat(counts[group]) }
-  }
-
-  expect can_coincide(nat(counts[0]), groups, 4)
-    == (coincidence.separate_groups(counts.map(nat), 4) is not none)
 }

@@ -4,7 +4,7 @@ import io
 import system
 import ./bench { Bench }
 import ./clicks { Prediction }
-import ./counts { Counts, NoLength }
+import ./counts { Counts }
 import ./doubts
 import ./judging { Side }
 import ./layout { Layout }
@@ -13,6 +13,7 @@ import ./optics { Detector, has_no_false_clicks }
 import ./planning { Risk }
 import ./ranking
 import ./report
+import ./sheet { NoLength }
 import ./source { Source }
 
 // Predicts detector clicks behind beam splitters, as exact fractions.
