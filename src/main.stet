@@ -156,7 +156,10 @@ fn judgment(
   }
 
   heading = lines.join("\n")
-  warning = report.warning(optics.detectors, doubts.forgotten_rows(counted, from_a, from_b))
+  warning = report.forgotten_lines_warning(
+    optics.detectors,
+    doubts.forgotten_patterns(counted, from_a, from_b),
+  )
 
   // The table isn't given a name, since that would keep a second copy of it in memory.
   Answer {

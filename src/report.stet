@@ -15,11 +15,11 @@ import ./ranking { Score }
 pub fn patterns(detectors: [Detector], prediction: Prediction) -> Text {
   var rows: List<List<Text>> = [["Only these click", "Chance", "Exactly"]], total = Nat.zero()
   for pattern in reading_order(prediction.weights.size) {
-    rows.push(row(pattern_name(detectors, pattern), prediction.chance(pattern)))
+    rows.push(chance_row(pattern_name(detectors, pattern), prediction.chance(pattern)))
     total = total.add(prediction.weights[pattern])
   }
 
-  rows.push(row("(total)", Fraction(total, prediction.whole)))
+  rows.push(chance_row("(total)", Fraction(total, prediction.whole)))
   unicode.format_table(rows, [])
 }
 
@@ -49,7 +49,7 @@ fn correlation_cell(groups: [Nat], whole: Nat, group: Size) -> Text {
 fn count_table(prediction: Prediction) -> Text {
   var rows: List<List<Text>> = [["Number of clicks", "Chance", "Exactly"]]
   for count, weight in coincidence.count_weights(prediction) {
-    rows.push(row("{count}", Fraction(weight, prediction.whole)))
+    rows.push(chance_row("{count}", Fraction(weight, prediction.whole)))
   }
 
   unicode.format_table(rows, [])
@@ -112,10 +112,10 @@ pub fn note_line(
   prediction: Prediction,
 ) -> Text {
   match note {
-    :never_gives(at) =>
-      "Note: {name} never gives {pattern_name(detectors, at)} (seen {run.seen[at]})"
-    :fits_badly(at) => "Note: {name} fits badly at {pattern_name(detectors, at)} "
-      + "(seen {run.seen[at]}, expected {expected_cell(run, prediction, at)})"
+    :never_gives(pattern) =>
+      "Note: {name} never gives {pattern_name(detectors, pattern)} (seen {run.seen[pattern]})"
+    :fits_badly(pattern) => "Note: {name} fits badly at {pattern_name(detectors, pattern)} "
+      + "(seen {run.seen[pattern]}, expected {expected_cell(run, prediction, pattern)})"
   }
 }
 
@@ -136,15 +136,17 @@ fn expected_cell(run: Run, prediction: Prediction, pattern: Size) -> Text {
   fraction.rounded_quotient(prediction.weights[pattern].mul(run.pulses), prediction.whole)
 }
 
-// It's none if no rows were forgotten.
-pub fn warning(detectors: [Detector], forgotten: [Size]) -> Text? {
+// It's none if no pattern's line was forgotten. The reader sees each pattern as a row of the table.
+pub fn forgotten_lines_warning(detectors: [Detector], forgotten: [Size]) -> Text? {
   first = pattern_name(detectors, try forgotten.min_by(reading_place))
-  "{first} has no line, though a source expects it {doubts.often} times or more "
+  "{first} has no line, though a source expects it {doubts.min_expected_to_warn} times or more "
     + "({forgotten.size.with_noun("row")} in all). What isn't listed counts 0, and a line with a "
     + "count of 0 confirms it"
 }
 
-fn row(label: Str, chance: Fraction) -> List<Text> { [label, chance.rounded(), chance.exact()] }
+fn chance_row(label: Str, chance: Fraction) -> List<Text> {
+  [label, chance.rounded(), chance.exact()]
+}
 
 fn reading_order(pattern_count: Size) -> List<Size> {
   var order = List<Size>.filled_by(pattern_count, pattern => pattern)
