@@ -2,7 +2,8 @@
 import big { Nat }
 import ./clicks { Prediction, reading_place }
 import ./counts { Counts, Run }
-import ./judging { Side, Verdict, contradicts }
+import ./judging { Verdict, contradicts }
+import ./pair { Side }
 
 // A pattern that's expected this many times goes unseen in under 1% of runs. So if it has no line,
 // that's more likely to have been forgotten.

@@ -4,8 +4,8 @@ import ./clicks { Prediction }
 import ./counts { Run }
 import ./fraction { significant_digits }
 import ./logarithm { spare_bits }
+import ./pair { Side }
 
-pub type Side = first | second
 pub type Verdict = rules_out_both | rules_out(Side) | favors_neither | favors(Side, Odds)
 
 // Rounded odds. `digits` are the significant ones, of which the first stands for 10^exponent.

@@ -5,11 +5,11 @@ import system
 import ./bench { Bench }
 import ./clicks { Prediction }
 import ./counts { Counts }
-import ./doubts
-import ./judging { Side }
+import ./judgment { Judgment }
 import ./layout { Layout }
 import ./mistake { Mistake }
 import ./optics { Detector, has_no_false_clicks }
+import ./pair { Pair }
 import ./planning { Risk }
 import ./ranking
 import ./report
@@ -87,6 +87,10 @@ fn source_named(loaded: Bench, name: Str) -> Source {
   loaded.sources.get(name) else fail missing("source", name, loaded.sources.keys())
 }
 
+fn sources_named(loaded: Bench, names: Pair<Text>) -> Pair<Source> {
+  Pair { first: source_named(loaded, names.first), second: source_named(loaded, names.second) }
+}
+
 fn layout_named(loaded: Bench, name: Str) -> Layout {
   loaded.layouts.first_where(layout => layout.name == name)
     else fail missing("layout", name, loaded.layouts.map(layout => layout.name))
@@ -131,41 +135,22 @@ fn sections(loaded: Bench, choice: Choice, tables: fn([Detector], Prediction) ->
   parts.join("\n")
 }
 
-fn judgment(
-  loaded: Bench,
-  first: Str,
-  second: Str,
-  layout: Str,
-  file: cli.File,
-  ignored: [Text],
-) -> Answer {
-  (a, b) = (source_named(loaded, first), source_named(loaded, second))
+fn rank(loaded: Bench, names: Pair<Text>) -> Answer {
+  Pair { first, second } = sources_named(loaded, names)
+  Answer { output: report.ranks(ranking.rank(loaded.layouts, first, second), names) }
+}
+
+fn plan(loaded: Bench, names: Pair<Text>, risk: Risk) -> Answer {
+  Pair { first, second } = sources_named(loaded, names)
+  Answer { output: report.plans(planning.plan(loaded.layouts, first, second, risk), names) }
+}
+
+fn judge(loaded: Bench, names: Pair<Text>, layout: Str, file: cli.File, ignored: [Text]) -> Answer {
+  sources = sources_named(loaded, names)
   optics = layout_named(loaded, layout).optics()
-  counted = read_counts(file, optics.detectors, ignored)
-  (from_a, from_b) = (clicks.predict(a, optics), clicks.predict(b, optics))
-  verdict = judging.judge(counted.run, from_a, from_b)
-  columns: List<(Text, Prediction)> = [(first, from_a), (second, from_b)]
-
-  var lines: List<Text> = [report.verdict_line(verdict, first, second)]
-  for side in Side.all {
-    (name, prediction) = columns[Int(side)]
-    note = doubts.note_on(side, verdict, counted.run, prediction) else continue
-
-    // A source has one note, even if it's judged against itself.
-    lines.push_unique(report.note_line(note, name, optics.detectors, counted.run, prediction))
-  }
-
-  heading = lines.join("\n")
-  warning = report.forgotten_lines_warning(
-    optics.detectors,
-    doubts.forgotten_patterns(counted, from_a, from_b),
-  )
-
-  // The table isn't given a name, since that would keep a second copy of it in memory.
-  Answer {
-    output: "{heading}\n\n{report.seen_and_expected(optics.detectors, counted.run, columns)}",
-    warning: warning.map(message => "{file.text()}: warning: {message}"),
-  }
+  judged = Judgment(read_counts(file, optics.detectors, ignored), sources, optics)
+  warning = report.forgotten_lines_warning(judged).map(text => "{file.text()}: warning: {text}")
+  Answer { output: report.verdict(judged, names), warning }
 }
 
 fn Command.file(self) -> cli.File {
@@ -222,19 +207,10 @@ fn run(options: Options) -> Answer {
   match options.command {
     :patterns(_, choice) => Answer { output: sections(loaded, choice, report.patterns) }
     :coincidences(_, choice) => Answer { output: sections(loaded, choice, report.coincidences) }
-    :rank(_, first, second) => {
-      scores =
-        ranking.rank(loaded.layouts, source_named(loaded, first), source_named(loaded, second))
-      Answer { output: report.ranks(scores, first, second) }
-    }
-    :plan(_, first, second, tolerance) => {
-      (a, b) = (source_named(loaded, first), source_named(loaded, second))
-      plans = planning.plan(loaded.layouts, a, b, tolerance.risk)
-      Answer { output: report.plans(plans, first, second) }
-    }
-    :judge(_, first, second, file, setup) => {
-      judgment(loaded, first, second, setup.layout, file, ignored)
-    }
+    :rank(_, first, second) => rank(loaded, Pair { first, second })
+    :plan(_, first, second, tolerance) => plan(loaded, Pair { first, second }, tolerance.risk)
+    :judge(_, first, second, file, setup) =>
+      judge(loaded, Pair { first, second }, setup.layout, file, ignored)
   }
 }
 

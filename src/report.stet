@@ -4,10 +4,12 @@ import unicode
 import ./clicks { Prediction, reading_place }
 import ./coincidence
 import ./counts { Run }
-import ./doubts { Note }
+import ./doubts
 import ./fraction { Fraction }
 import ./judging { Verdict }
+import ./judgment { Judgment }
 import ./optics { Detector }
+import ./pair { Pair, Side }
 import ./planning { Plan }
 import ./ranking { Score }
 
@@ -56,7 +58,7 @@ fn count_table(prediction: Prediction) -> Text {
 }
 
 // `scores` has the best first. Layouts that tie share a rank.
-pub fn ranks(scores: [Score], first: Str, second: Str) -> Text {
+pub fn ranks(scores: [Score], names: Pair<Text>) -> Text {
   require not scores.is_empty()
   proved require ranking.is_best_first(scores)
 
@@ -70,12 +72,12 @@ pub fn ranks(scores: [Score], first: Str, second: Str) -> Text {
 
   best = scores[0].difference
   winners = scores.filter(score => not best.is_zero() and score.difference.is_same_as(best))
-  heading = winners_line("Best", winners.map(score => score.layout), first, second)
+  heading = winners_line("Best", winners.map(score => score.layout), names)
   "{heading}\n\n{unicode.format_table(rows, [])}"
 }
 
 // Layouts that tie share a rank.
-pub fn plans(ranked: [Plan], first: Str, second: Str) -> Text {
+pub fn plans(ranked: [Plan], names: Pair<Text>) -> Text {
   proved require planning.is_quickest_first(ranked)
 
   var rows: List<List<Text>> = [["Rank", "Layout", "Pulses"]], winners = List<Text>()
@@ -85,48 +87,59 @@ pub fn plans(ranked: [Plan], first: Str, second: Str) -> Text {
     if rank == 1 and plan.pulses is not none { winners.push(plan.layout) }
   }
 
-  "{winners_line("Quickest", winners, first, second)}\n\n{unicode.format_table(rows, [])}"
+  "{winners_line("Quickest", winners, names)}\n\n{unicode.format_table(rows, [])}"
 }
 
-fn winners_line(title: Str, winners: [Text], first: Str, second: Str) -> Text {
-  if winners.is_empty() { return "No layout tells {first} from {second}" }
+fn winners_line(title: Str, winners: [Text], names: Pair<Text>) -> Text {
+  if winners.is_empty() { return "No layout tells {names.first} from {names.second}" }
   tie = if winners.size > 1 { " (a tie)" } else { "" }
-  "{title} at telling {first} from {second}: {winners.join(", ")}{tie}"
+  "{title} at telling {names.first} from {names.second}: {winners.join(", ")}{tie}"
 }
 
-pub fn verdict_line(verdict: Verdict, first: Str, second: Str) -> Text {
-  match verdict {
+// The verdict, its notes and the table.
+pub fn verdict(judged: Judgment, names: Pair<Text>) -> Text {
+  var lines: List<Text> = [verdict_line(judged.verdict, names)]
+  for side in Side.all {
+    // A source has one note, even if it's judged against itself.
+    if note_line(judged, side, names.on(side)) is some(line) { lines.push_unique(line) }
+  }
+
+  // The table isn't given a name, since that would keep a second copy of it in memory.
+  "{lines.join("\n")}\n\n{seen_and_expected(judged, names)}"
+}
+
+fn verdict_line(reached: Verdict, names: Pair<Text>) -> Text {
+  match reached {
     :rules_out_both => "The counts rule out both sources"
-    :rules_out(side) => "The counts rule out {if side is :first { first } else { second }}"
+    :rules_out(side) => "The counts rule out {names.on(side)}"
     :favors_neither => "The counts favor neither source"
-    :favors(side, odds) =>
-      "The counts favor {if side is :first { first } else { second }}, by {odds.written()} to 1"
+    :favors(side, odds) => "The counts favor {names.on(side)}, by {odds.written()} to 1"
   }
 }
 
-pub fn note_line(
-  note: Note,
-  name: Str,
-  detectors: [Detector],
-  run: Run,
-  prediction: Prediction,
-) -> Text {
-  match note {
+fn note_line(judged: Judgment, side: Side, name: Str) -> Text? {
+  Judgment { detectors, run, predictions, notes, .. } = judged
+  match try notes.on(side) {
     :never_gives(pattern) =>
       "Note: {name} never gives {pattern_name(detectors, pattern)} (seen {run.seen[pattern]})"
     :fits_badly(pattern) => "Note: {name} fits badly at {pattern_name(detectors, pattern)} "
-      + "(seen {run.seen[pattern]}, expected {expected_cell(run, prediction, pattern)})"
+      + "(seen {run.seen[pattern]}, expected {expected_cell(run, predictions.on(side), pattern)})"
   }
 }
 
-// How often each pattern was seen, and how often each of the named sources would give it.
-pub fn seen_and_expected(detectors: [Detector], run: Run, sources: [(Text, Prediction)]) -> Text {
-  var rows: List<List<Text>> = [["Only these click", "Seen"]]
-  for (name, _) in sources { rows[0].push("Expected from {name}") }
+// How often each pattern was seen, and how often each source would give it.
+fn seen_and_expected(judged: Judgment, names: Pair<Text>) -> Text {
+  Judgment { detectors, run, predictions, .. } = judged
+  var rows: List<List<Text>> = [
+    ["Only these click", "Seen", "Expected from {names.first}", "Expected from {names.second}"],
+  ]
   for pattern in reading_order(run.seen.size) {
-    var cells: List<Text> = [pattern_name(detectors, pattern), run.seen[pattern].decimal()]
-    for (_, prediction) in sources { cells.push(expected_cell(run, prediction, pattern)) }
-    rows.push(cells)
+    rows.push([
+      pattern_name(detectors, pattern),
+      run.seen[pattern].decimal(),
+      expected_cell(run, predictions.first, pattern),
+      expected_cell(run, predictions.second, pattern),
+    ])
   }
 
   unicode.format_table(rows, [])
@@ -137,8 +150,9 @@ fn expected_cell(run: Run, prediction: Prediction, pattern: Size) -> Text {
 }
 
 // It's none if no pattern's line was forgotten. The reader sees each pattern as a row of the table.
-pub fn forgotten_lines_warning(detectors: [Detector], forgotten: [Size]) -> Text? {
-  first = pattern_name(detectors, try forgotten.min_by(reading_place))
+pub fn forgotten_lines_warning(judged: Judgment) -> Text? {
+  forgotten = judged.forgotten_patterns
+  first = pattern_name(judged.detectors, try forgotten.min_by(reading_place))
   "{first} has no line, though a source expects it {doubts.min_expected_to_warn} times or more "
     + "({forgotten.size.with_noun("row")} in all). What isn't listed counts 0, and a line with a "
     + "count of 0 confirms it"
