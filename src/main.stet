@@ -75,7 +75,7 @@ fn read_counts(file: cli.File, detectors: [Detector], ignored: [Text]) -> Counts
   contents = io.read(file.path())
   counts.parse(contents, detectors, ignored) catch e {
     message = match e {
-      Mistake(mistake) => "{file.text()}:{mistake.line}: {mistake.message}"
+      Mistake(mistake) => mistake.in_file(file.text())
       NoLength(_) => "{file.text()}: the counts need a line `(silence): N` or `(pulses): N`"
     }
 
@@ -169,6 +169,44 @@ fn Command.layout(self) -> Str? {
   }
 }
 
+// Each name once, in the command line's order.
+fn Options.ignored(self) -> List<Text> { Set.of(@ignore).keys() }
+
+// The bench as the options leave it. Every command takes its layouts from here.
+fn prepared_bench(options: Options) -> Bench {
+  claim if succeeds and options.no_false_clicks {
+    every layout in result.layouts { layout.false_clicks_are_off() }
+  }
+
+  claim if succeeds {
+    every layout in result.layouts { layout.has_none_of(options.ignore) }
+  }
+
+  var loaded = read_bench(options.command.file())
+  ignored = options.ignored()
+  if not ignored.is_empty() {
+    refuse_unknown_detectors(loaded, options.command.layout(), ignored)
+    for edit layout in loaded.layouts { layout.ignore_detectors(ignored) }
+  }
+
+  if options.no_false_clicks {
+    for edit layout in loaded.layouts { layout.turn_off_false_clicks() }
+  }
+
+  loaded
+}
+
+fn answer(options: Options, loaded: Bench) -> Answer {
+  match options.command {
+    :patterns(_, choice) => Answer { output: sections(loaded, choice, report.patterns) }
+    :coincidences(_, choice) => Answer { output: sections(loaded, choice, report.coincidences) }
+    :rank(_, first, second) => rank(loaded, Pair { first, second })
+    :plan(_, first, second, tolerance) => plan(loaded, Pair { first, second }, tolerance.risk)
+    :judge(_, first, second, file, setup) =>
+      judge(loaded, Pair { first, second }, setup.layout, file, options.ignored())
+  }
+}
+
 fn run(options: Options) -> Answer {
   // --no-false-clicks holds for every prediction of every command, and nothing else turns them off.
   claim before clicks.predict(_, optics) {
@@ -186,32 +224,7 @@ fn run(options: Options) -> Answer {
     every name in names { options.ignore.has(name) }
   }
 
-  var loaded = read_bench(options.command.file())
-  ignored = Set.of(options.ignore).keys()
-  if not ignored.is_empty() {
-    refuse_unknown_detectors(loaded, options.command.layout(), ignored)
-    for edit layout in loaded.layouts { layout.ignore_detectors(ignored) }
-  }
-
-  if options.no_false_clicks {
-    for edit layout in loaded.layouts { layout.turn_off_false_clicks() }
-  }
-
-  // Every command takes its layouts from here.
-  prove if options.no_false_clicks {
-    every layout in loaded.layouts { layout.false_clicks_are_off() }
-  }
-
-  prove every layout in loaded.layouts { layout.has_none_of(options.ignore) }
-
-  match options.command {
-    :patterns(_, choice) => Answer { output: sections(loaded, choice, report.patterns) }
-    :coincidences(_, choice) => Answer { output: sections(loaded, choice, report.coincidences) }
-    :rank(_, first, second) => rank(loaded, Pair { first, second })
-    :plan(_, first, second, tolerance) => plan(loaded, Pair { first, second }, tolerance.risk)
-    :judge(_, first, second, file, setup) =>
-      judge(loaded, Pair { first, second }, setup.layout, file, ignored)
-  }
+  answer(options, prepared_bench(options))
 }
 
 fn complain(exit_code: u8, message: Str) -> u8 {
@@ -223,7 +236,7 @@ fn main() -> u8 {
   Answer { output, warning } = run(options) catch e {
     file = options.command.file().text()
     return match e {
-      Mistake(mistake) => complain(1, "{file}:{mistake.line}: {mistake.message}")
+      Mistake(mistake) => complain(1, mistake.in_file(file))
       Missing(absent) => complain(1, "{file}: {absent.message}")
       BadCounts(bad) => complain(1, bad.message)
       io.Error(error) => complain(2, "{error.unquoted()}")
