@@ -116,12 +116,6 @@ pub fn Fraction.is_same_as(self, other: Fraction) -> Bool {
   @numerator.mul(other.denominator).compare(other.numerator.mul(@denominator)) == 0
 }
 
-// Fractions are in a consistent order, which sorting needs.
-pub proof fn order_is_consistent(a: Fraction, b: Fraction, c: Fraction) {
-  claim not (a.is_above(b) and b.is_above(a))
-  claim if a.is_above(c) { a.is_above(b) or b.is_above(c) }
-}
-
 pub fn Fraction.plus(self, other: Fraction) -> Fraction {
   claim result.is_worth(@ratio().plus(other.ratio()))
 

@@ -6,6 +6,7 @@ import ./layout { Layout }
 import ./logarithm
 import ./ranking
 import ./source { Source }
+import ./standings { Standing, is_best_first }
 
 // The chance of naming the wrong source that's accepted. A coin toss would meet a risk of 1/2.
 pub type Risk { pub readonly chance: Fraction }
@@ -33,26 +34,24 @@ pub fn usual_risk() -> Risk { Risk.read("1%") else panic("1% is a risk") }
 // `pulses` is none if no run is long enough.
 pub data Plan { layout: Text, pulses: Nat? }
 
-pub spec fn Plan.needs_fewer_than(self, other: Plan) -> Bool {
-  match (@pulses, other.pulses) {
-    (some(own), some(others)) => own.value() < others.value()
-    (some(_), none) => true
-    (none, _) => false
+// Fewer pulses are better, and any number is better than `never`.
+pub Plan is Standing {
+  fn layout_name(self) -> Text { @layout }
+  fn tells_apart(self) -> Bool { @pulses is not none }
+
+  spec fn is_better(self, other: Plan) -> Bool {
+    match (@pulses, other.pulses) {
+      (some(own), some(others)) => own.value() < others.value()
+      (some(_), none) => true
+      (none, _) => false
+    }
   }
-}
 
-pub spec fn is_quickest_first(plans: [Plan]) -> Bool {
-  every later in 0..plans.size {
-    every earlier in 0..later { not plans[later].needs_fewer_than(plans[earlier]) }
+  fn beats(self, other: Plan) -> Bool {
+    pulses = @pulses else return false
+    others = other.pulses else return true
+    pulses.compare(others) < 0
   }
-}
-
-fn Plan.is_quicker_than(self, other: Plan) -> Bool {
-  claim result == @needs_fewer_than(other)
-
-  pulses = @pulses else return false
-  others = other.pulses else return true
-  pulses.compare(others) < 0
 }
 
 // A layout's plan is for the two sources' patterns on that layout.
@@ -72,7 +71,7 @@ pub spec fn is_plan_of(
 pub fn plan(layouts: [Layout], first: Source, second: Source, risk: Risk) -> List<Plan> {
   // No layout is left out, or ranked above one that needs fewer pulses.
   claim result.size == layouts.size
-  claim is_quickest_first(result)
+  claim is_best_first(result)
 
   // Each layout has its own plan, and there are no others.
   claim every layout in layouts {
@@ -84,7 +83,7 @@ pub fn plan(layouts: [Layout], first: Source, second: Source, risk: Risk) -> Lis
   }
 
   var plans = layouts.map(layout => plan_for(layout, first, second, risk))
-  plans.sort_with((a, b) => a.is_quicker_than(b))
+  plans.sort_with((a, b) => a.beats(b))
   plans
 }
 
@@ -94,14 +93,6 @@ fn plan_for(layout: Layout, first: Source, second: Source, risk: Risk) -> Plan {
   optics = layout.optics()
   pulses = pulses_needed(clicks.predict(first, optics), clicks.predict(second, optics), risk)
   Plan { layout: layout.name, pulses }
-}
-
-// Layouts that tie share a rank, and the next rank counts them all.
-pub fn rank_among(plans: [Plan], own: Plan) -> Int {
-  proved require is_quickest_first(plans)
-  claim result == 1 + plans.count(other => other.needs_fewer_than(own))
-
-  1 + plans.partition_point(other => other.is_quicker_than(own))
 }
 
 // The two give each of the patterns before `end` exactly the same chance.

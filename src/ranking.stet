@@ -4,8 +4,18 @@ import ./clicks { Prediction }
 import ./fraction { Fraction }
 import ./layout { Layout }
 import ./source { Source }
+import ./standings { Standing, is_best_first }
 
 pub data Score { layout: Text, difference: Fraction }
+
+// A larger difference is better.
+pub Score is Standing {
+  fn layout_name(self) -> Text { @layout }
+  fn tells_apart(self) -> Bool { not @difference.is_zero() }
+
+  spec fn is_better(self, other: Score) -> Bool { @difference.is_above(other.difference) }
+  fn beats(self, other: Score) -> Bool { @difference.exceeds(other.difference) }
+}
 
 // The sum of the gaps between the chances of the patterns before `end`, over both denominators.
 pub spec fn total_gap(first: Prediction, second: Prediction, end: Int) -> Int {
@@ -54,14 +64,6 @@ pub fn Score.right_guess(self) -> Fraction {
   @difference.plus(fraction.one()).times(Fraction(Nat.from_u64(1), Nat.from_u64(2)))
 }
 
-pub spec fn is_best_first(scores: [Score]) -> Bool {
-  every later in 0..scores.size {
-    every earlier in 0..later {
-      not scores[later].difference.is_above(scores[earlier].difference)
-    }
-  }
-}
-
 // A layout's score is the difference between the two sources' patterns on that layout.
 pub spec fn is_score_of(score: Score, layout: Layout, first: Source, second: Source) -> Bool {
   opaque
@@ -73,10 +75,10 @@ pub spec fn is_score_of(score: Score, layout: Layout, first: Source, second: Sou
     )
 }
 
+// The best come first, and those that tie keep their order.
 pub fn rank(layouts: [Layout], first: Source, second: Source) -> List<Score> {
   // No layout is left out, or ranked above one that tells the sources apart better.
   claim result.size == layouts.size
-  claim every layout in layouts { result.any(score => score.layout == layout.name) }
   claim is_best_first(result)
 
   // Each layout has its own score, and there are no others.
@@ -97,46 +99,6 @@ fn score_of(layout: Layout, first: Source, second: Source) -> Score {
   optics = layout.optics()
   apart = difference(clicks.predict(first, optics), clicks.predict(second, optics))
   Score { layout: layout.name, difference: apart }
-}
-
-// Layouts that tie share a rank, and the next rank counts them all.
-pub fn rank_numbers(scores: [Score]) -> List<Int> {
-  proved require is_best_first(scores)
-  claim result.size == scores.size
-  claim every at, rank in result {
-    rank == 1 + scores.count(other => other.difference.is_above(scores[at].difference))
-  }
-
-  var ranks = List<Int>(), rank = 1
-  for at, score in scores {
-    invariant ranks.size == at and 1 <= rank <= max(at, 1)
-    invariant every index in 0..scores.size {
-      at == 0 or scores[index].difference.is_above(scores[at - 1].difference) == (index < rank - 1)
-    }
-
-    if at > 0 and scores[at - 1].difference.exceeds(score.difference) { rank = at + 1 }
-    prove every index in 0..scores.size {
-      scores[index].difference.is_above(score.difference) == (index < rank - 1)
-    } by {
-      if at > 0 {
-        spec (other, previous) = (scores[index].difference, scores[at - 1].difference)
-        fraction.order_is_consistent(previous, other, score.difference)
-        fraction.order_is_consistent(other, score.difference, previous)
-      }
-    }
-
-    proof counts_those_above(scores, score.difference, rank - 1)
-
-    ranks.push(rank)
-  }
-
-  ranks
-}
-
-proof fn counts_those_above(scores: [Score], difference: Fraction, end: Int) {
-  require 0 <= end <= scores.size
-  require every at, score in scores { score.difference.is_above(difference) == (at < end) }
-  claim scores.count(other => other.difference.is_above(difference)) == end
 }
 
 // A merge sort, in which layouts that tie keep their order. This isn't `sort_with`, whose order is
@@ -165,8 +127,7 @@ fn merged(left: [Score], right: [Score]) -> List<Score> {
     invariant every done in sorted { is_unbeaten(done, right, from_right) }
 
     if from_right == right.size
-        or (from_left < left.size
-          and not right[from_right].difference.exceeds(left[from_left].difference)) {
+        or (from_left < left.size and not right[from_right].beats(left[from_left])) {
       proof is_unbeaten_by_the_rest(left[from_left], right, from_right)
       sorted.push(left[from_left])
       from_left += 1
@@ -182,12 +143,12 @@ fn merged(left: [Score], right: [Score]) -> List<Score> {
 
 // No score from position `start` on is better than this one.
 spec fn is_unbeaten(score: Score, others: [Score], start: Size) -> Bool {
-  every at in start..others.size { not others[at].difference.is_above(score.difference) }
+  every at in start..others.size { not others[at].is_better(score) }
 }
 
 // A score that beats or ties the next in a sorted list isn't beaten by any after it.
 proof fn is_unbeaten_by_the_rest(score: Score, sorted: [Score], next: Size) {
   require is_best_first(sorted)
-  require next >= sorted.size or not sorted[next].difference.is_above(score.difference)
+  require next >= sorted.size or not sorted[next].is_better(score)
   claim is_unbeaten(score, sorted, next)
 }

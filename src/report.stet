@@ -12,6 +12,7 @@ import ./optics { Detector }
 import ./pair { Pair, Side }
 import ./planning { Plan }
 import ./ranking { Score }
+import ./standings { Standing }
 
 // Every pattern, with the chance that just those detectors click.
 pub fn patterns(detectors: [Detector], prediction: Prediction) -> Text {
@@ -57,37 +58,38 @@ fn count_table(prediction: Prediction) -> Text {
   unicode.format_table(rows, [])
 }
 
-// `scores` has the best first. Layouts that tie share a rank.
 pub fn ranks(scores: [Score], names: Pair<Text>) -> Text {
-  require not scores.is_empty()
-  proved require ranking.is_best_first(scores)
+  proved require standings.is_best_first(scores)
 
-  var rows: List<List<Text>> = [["Rank", "Layout", "Right guess", "Difference", "Exactly"]]
-  for at, rank in ranking.rank_numbers(scores) {
-    score = scores[at]
-    difference = score.difference
-    guess = score.right_guess().rounded()
-    rows.push(["{rank}", score.layout, guess, difference.rounded(), difference.exact()])
-  }
-
-  best = scores[0].difference
-  winners = scores.filter(score => not best.is_zero() and score.difference.is_same_as(best))
-  heading = winners_line("Best", winners.map(score => score.layout), names)
-  "{heading}\n\n{unicode.format_table(rows, [])}"
+  ranked("Best", names, ["Right guess", "Difference", "Exactly"], scores, score => {
+    [score.right_guess().rounded(), score.difference.rounded(), score.difference.exact()]
+  })
 }
 
-// Layouts that tie share a rank.
-pub fn plans(ranked: [Plan], names: Pair<Text>) -> Text {
-  proved require planning.is_quickest_first(ranked)
+pub fn plans(planned: [Plan], names: Pair<Text>) -> Text {
+  proved require standings.is_best_first(planned)
 
-  var rows: List<List<Text>> = [["Rank", "Layout", "Pulses"]], winners = List<Text>()
-  for plan in ranked {
-    rank = planning.rank_among(ranked, plan)
-    rows.push(["{rank}", plan.layout, plan.pulses?.decimal() else "never"])
-    if rank == 1 and plan.pulses is not none { winners.push(plan.layout) }
+  ranked("Quickest", names, ["Pulses"], planned, plan => [plan.pulses?.decimal() else "never"])
+}
+
+// The winners, and then a row for each layout, with `cells` after its rank and its name.
+fn ranked<T: Standing>(
+  title: Str,
+  names: Pair<Text>,
+  headings: [Text],
+  listed: [T],
+  cells: fn(T) -> List<Text>,
+) -> Text {
+  proved require standings.is_best_first(listed)
+
+  var rows: List<List<Text>> = [["Rank", "Layout"] + headings], winners = List<Text>()
+  for at, rank in standings.rank_numbers(listed) {
+    own = listed[at]
+    rows.push(["{rank}", own.layout_name()] + cells(own))
+    if rank == 1 and own.tells_apart() { winners.push(own.layout_name()) }
   }
 
-  "{winners_line("Quickest", winners, names)}\n\n{unicode.format_table(rows, [])}"
+  "{winners_line(title, winners, names)}\n\n{unicode.format_table(rows, [])}"
 }
 
 fn winners_line(title: Str, winners: [Text], names: Pair<Text>) -> Text {
