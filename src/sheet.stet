@@ -39,12 +39,14 @@ pub fn read(contents: [u8], detectors: [Text]) -> Sheet {
   })
 
   var entries = List<Entry>()
+  entries.reserve(groups.size)
   for group, count in take groups { entries.push(Entry { group, count }) }
   Sheet { detectors, key: key else fail NoLength {}, entries }
 }
 
 fn parse_group(label: Str, detectors: [Text], line: Int) -> List<Size> {
   var group = List<Size>()
+  group.reserve(label.count("+") + 1)
   for item in label.split('+') {
     name = item.trim()
     at = detectors.find_where(detector => detector == name)
