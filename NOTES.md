@@ -15,8 +15,8 @@
    line. Any file gives the same answers and messages, saved with LF, CR LF or CR.
 9. If I count as many pulses as `plan` says, and either source is equally likely, `judge` favors the
    wrong one no more often than the risk.
-10. A run gets the same verdict, notes and table whether I write it with `(silence)` or with `(pulses)`.
-    Only the warning about a forgotten line goes by the lines that I wrote.
+10. A run gets the same answer, with the same notes, whether I write it with `(silence)` or with
+    `(pulses)`. Only the warning about a forgotten line goes by the lines that I wrote.
 11. Ignoring a detector never changes the chance of a coincidence among the others, and its efficiency
     and false clicks then change no answer.
 12. A source that's left standing and fits badly always gets its note, and no other is said to fit badly.
